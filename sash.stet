@@ -1,0 +1,1 @@
+// Runs an ekiden: a road relay whose runners pass a cloth sash.
