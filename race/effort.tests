@@ -1,0 +1,63 @@
+// This runner's steady speed is 5 m/s.
+const ordinary = Runner { pace_ms_per_km: 200_000, reserve_m: 0 }
+
+fn speed_on(runner: Runner, grade: course.Grade, headwind: course.Wind = 0) -> Speed {
+  stretch = Stretch { length_m: 1, grade_m_per_km: grade, headwind_mm_per_s: headwind }
+  Ground(runner, stretch).speed_for(steady_effort(runner))
+}
+
+test "a steady effort on a flat road in still air gives the runner's pace" (runner: Runner) {
+  expect speed_on(runner, 0) == steady_speed(runner)
+}
+
+test "a climb costs more than the same descent gives back" {
+  expect speed_on(ordinary, 50) == 4_235
+  expect speed_on(ordinary, -50) == 5_354
+}
+
+test "hill skills count only on their own kind of hill" {
+  climber = Runner { ..ordinary, climbing: 125 }
+  expect speed_on(climber, 50) == speed_on(ordinary, 40)
+  expect speed_on(climber, -50) == speed_on(ordinary, -50)
+
+  descender = Runner { ..ordinary, descending: 125 }
+  expect speed_on(descender, -40) == speed_on(ordinary, -50)
+  expect speed_on(descender, 50) == speed_on(ordinary, 50)
+}
+
+test "a very steep descent is slower than a moderate one" {
+  expect speed_on(ordinary, -200) == speed_on(ordinary, -100)
+  expect speed_on(ordinary, -200) < speed_on(ordinary, -150)
+}
+
+test "a tailwind at most cancels the drag" {
+  expect speed_on(ordinary, 0, 4_000) == 4_633
+  expect speed_on(ordinary, 0, -6_000) == 5_208
+  expect speed_on(ordinary, 0, -30_000) == 5_208
+}
+
+test "shelter saves more in a headwind, and nothing in a strong tailwind" {
+  savings = [4_000, 0, -6_000].map(headwind => {
+    ground = Ground { hill_cost: flat_cost, headwind }
+    ground.effort_at(5_000, false) - ground.effort_at(5_000, true)
+  })
+
+  expect savings == [405, 125, 0]
+}
+
+test "going faster never costs less, and nor does leaving shelter" (
+  ground: Ground,
+  a: Speed,
+  b: Speed,
+) {
+  is_sheltered = each(false, true)
+  expect ground.effort_at(min(a, b), is_sheltered) <= ground.effort_at(max(a, b), is_sheltered)
+  expect ground.effort_at(a, true) <= ground.effort_at(a, false)
+}
+
+test "the extremes of runner and road stay well inside the range of speeds" {
+  slowest = Runner { pace_ms_per_km: 1_200_000, reserve_m: 0, climbing: 50 }
+  fastest = Runner { pace_ms_per_km: 120_000, reserve_m: 0, descending: 150 }
+  expect speed_on(slowest, 300, 30_000) > 150
+  expect speed_on(fastest, -150, -30_000) < 15_000
+}
