@@ -12,3 +12,26 @@ pub data Stretch {
   // The wind in the runners' faces. A tailwind is negative.
   headwind_mm_per_s: Wind = 0,
 }
+
+// Positions are in micrometres, so that millimetres a second times milliseconds needs no rounding.
+pub const um_per_m = 1_000_000
+
+// One leg's stretches, laid end to end.
+pub type Road { stretches: List<Stretch>, ends_um: List<Int>, pub readonly length_m: Int }
+
+pub fn Road.new(stretches: [Stretch]) -> Road {
+  var ends_um = List<Int>(), length_m = 0
+  for stretch in stretches {
+    length_m += stretch.length_m
+    ends_um.push(length_m * um_per_m)
+  }
+
+  Road { stretches, ends_um, length_m }
+}
+
+pub fn Road.length_um(self) -> Int { @length_m * um_per_m }
+
+// The position has to be short of the finish.
+pub fn Road.stretch_at(self, position_um: Int) -> Stretch {
+  @stretches[@ends_um.partition_point(end_um => end_um <= position_um)]
+}

@@ -1,14 +1,14 @@
 // The runners that the caller supplies. The ranges reach from beyond a world record to a stroll.
 
 pub type Pace = Int where 120_000 <= it <= 1_200_000
-pub type Reserve = Int where 0 <= it <= 10_000
+pub type ReserveSize = Int where 0 <= it <= 10_000
 pub type Skill = Int where 50 <= it <= 150
 
 pub data Runner {
   // The pace that the runner can hold without tiring, alone on a flat road in still air.
   pace_ms_per_km: Pace,
   // About how many metres the runner can gain by going harder than that. 200 to 400 is usual.
-  reserve_m: Reserve,
+  reserve_m: ReserveSize,
   // 100 is ordinary. A runner with 125 loses a fifth less to a climb.
   climbing: Skill = 100,
   // 100 is ordinary. A runner with 125 gains a quarter more from a descent.

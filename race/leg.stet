@@ -1,0 +1,45 @@
+// Runs one leg for all the teams. Each leg has its own piece of road, so it needs nothing from the
+// others but its start times.
+
+import ./course { Road }
+import ./racer { Racer }
+import ./runner { Runner }
+import ./stride { Stride, tick_ms }
+import ./timing { Run, Sheet }
+
+pub data Entrant { runner: Runner, start_ms: Int }
+
+// Takes and returns one item for each team.
+pub fn run_leg(road: Road, entrants: [Entrant]) -> List<Run> {
+  var racers = line_up(entrants)
+  var sheets = entrants.map(entrant => Sheet(entrant.start_ms, road.length_m))
+  while next_tick_end(road, racers) is some(until_ms) {
+    for taken in run_tick(road, edit racers, until_ms) { sheets[taken.team].record(taken) }
+  }
+
+  sheets.map(sheet => sheet.finished_run())
+}
+
+fn line_up(entrants: [Entrant]) -> List<Racer> {
+  List.filled_by(entrants.size, team => Racer(team, entrants[team].runner, entrants[team].start_ms))
+}
+
+// Ticks end on the race clock's whole seconds, and those with nobody on the road are skipped.
+// Returns none once everyone has finished.
+fn next_tick_end(road: Road, racers: [Racer]) -> Int? {
+  clocks = racers.filter_map(racer => if racer.has_finished(road) { none } else { racer.clock_ms })
+  earliest_ms = try clocks.min()
+  (earliest_ms / tick_ms + 1) * tick_ms
+}
+
+// Moves everyone who is on the road up to the end of the tick.
+fn run_tick(road: Road, edit racers: [Racer], until_ms: Int) -> List<Stride> {
+  var strides = List<Stride>()
+  for edit racer in racers {
+    if racer.clock_ms < until_ms and not racer.has_finished(road) {
+      strides.push(racer.run(road, until_ms - racer.clock_ms))
+    }
+  }
+
+  strides
+}

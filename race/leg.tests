@@ -1,0 +1,64 @@
+import ./course { Stretch }
+
+fn flat(length_m: course.StretchLength) -> Road { Road([Stretch { length_m }]) }
+
+// At 200 seconds a kilometre, a runner covers 5 m/s.
+fn runner_at(seconds_per_km: Int, reserve_m: runner.ReserveSize = 0) -> Runner {
+  Runner { pace_ms_per_km: seconds_per_km * 1_000, reserve_m }
+}
+
+fn run_alone(road: Road, who: Runner, start_ms: Int = 0) -> Run {
+  run_leg(road, [Entrant { runner: who, start_ms }])[0]
+}
+
+test "a runner with no reserve holds their pace, with a split at each kilometre and the line" {
+  run = run_alone(flat(2_500), runner_at(200))
+  expect run.time_ms == 500_000
+  expect run.splits.map(split => (split.distance_m, split.elapsed_ms))
+    == [(1_000, 200_000), (2_000, 400_000), (2_500, 500_000)]
+}
+
+test "the last kilometre mark is never missed or given twice" {
+  expect run_alone(flat(1), runner_at(200)).splits.map(split => split.elapsed_ms) == [200]
+  expect run_alone(flat(1_000), runner_at(200)).splits.map(split => split.elapsed_ms) == [200_000]
+  expect run_alone(flat(1_001), runner_at(200), 500).splits.map(split => split.elapsed_ms)
+    == [200_000, 200_200]
+}
+
+test "a start partway through a second gains and loses nothing" {
+  start_ms = each(1, 437, 999, 86_400_001)
+  run = run_alone(flat(1_000), runner_at(200), start_ms)
+  expect (run.start_ms, run.finish_ms, run.time_ms) == (start_ms, start_ms + 200_000, 200_000)
+}
+
+test "each stretch slows or speeds only its own part of the leg" {
+  road = Road([
+    Stretch { length_m: 1_000 },
+    Stretch { length_m: 1_000, grade_m_per_km: 50 },
+    Stretch { length_m: 1_000, grade_m_per_km: -50 },
+  ])
+
+  seconds = run_alone(road, runner_at(200)).splits.map(split => split.elapsed_ms / 1_000)
+  expect seconds == [200, 436, 623]
+}
+
+test "a lone runner spends the reserve evenly, and kicks with the last of it" {
+  run = run_alone(flat(10_000), runner_at(200, 280))
+
+  // The reserve is spread over 11.2 km, which is 25 m for each.
+  for split in run.splits[..9] {
+    expect split.move == :own_pace
+    expect (split.reserve_mm - (280_000 - 25 * split.distance_m)).abs() < 1_000
+  }
+
+  expect run.splits[9].move == :kicking
+  expect run.splits[9].reserve_mm < 1_000
+
+  // 280 m is 56 seconds at this pace, less what goes to the air.
+  expect 2_000_000 - 56_000 < run.time_ms < 2_000_000 - 45_000
+}
+
+test "a huge reserve buys no more than a sprint" {
+  expect run_alone(flat(1_000), runner_at(200, 10_000)).time_ms
+    == run_alone(flat(1_000), runner_at(200, 1_000)).time_ms
+}

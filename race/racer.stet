@@ -1,0 +1,58 @@
+// One runner's progress along a leg.
+
+import ./course { Road }
+import ./effort { Ground, Speed }
+import ./reserve { Reserve }
+import ./runner { Runner }
+import ./stride { Stride, StrideTime }
+import ./tactics { Situation }
+
+pub type Racer {
+  pub readonly team: Size,
+  pub readonly runner: Runner,
+  // The time at which the runner is at position_um. For one who is still waiting, it's their start.
+  pub readonly clock_ms: Int,
+  pub readonly position_um: Int,
+  pub readonly reserve: Reserve,
+  last_speed: Speed,
+}
+
+pub fn Racer.new(team: Size, runner: Runner, start_ms: Int) -> Racer {
+  Racer {
+    team,
+    runner,
+    clock_ms: start_ms,
+    position_um: 0,
+    reserve: Reserve(runner),
+    last_speed: effort.steady_speed(runner),
+  }
+}
+
+pub fn Racer.has_finished(self, road: Road) -> Bool { @position_um >= road.length_um() }
+
+// Runs one stride. The ground where it begins counts for all of it.
+pub fn Racer.run(edit self, road: Road, duration_ms: StrideTime) -> Stride {
+  ground = Ground(@runner, road.stretch_at(@position_um))
+  plan = tactics.choose_plan(Situation {
+    ground,
+    reserve: @reserve,
+    remaining_um: road.length_um() - @position_um,
+    last_speed: @last_speed,
+  })
+
+  @reserve.pay(ground.effort_at(plan.speed, false), duration_ms)
+  taken = Stride {
+    team: @team,
+    start_ms: @clock_ms,
+    duration_ms,
+    from_um: @position_um,
+    speed: plan.speed,
+    move: plan.move,
+    reserve_um: @reserve.left_um,
+  }
+
+  @clock_ms += duration_ms
+  @position_um = taken.to_um()
+  @last_speed = taken.speed
+  taken
+}

@@ -1,0 +1,40 @@
+// The limited reserve that pays for any effort above a runner's steady one.
+
+import ./course { um_per_m }
+import ./effort { Effort }
+import ./runner { Runner }
+
+// Work is measured as a distance: an effort multiplied by the time that it's kept up.
+pub type Reserve {
+  pub readonly steady: Effort,
+  pub readonly capacity_um: Int,
+  pub readonly left_um: Int,
+}
+  claim 0 <= @left_um <= @capacity_um
+
+pub fn Reserve.new(runner: Runner) -> Reserve {
+  claim result.left_um == result.capacity_um == runner.reserve_m * 1_000_000
+
+  capacity_um = runner.reserve_m * um_per_m
+  Reserve { steady: effort.steady_effort(runner), capacity_um, left_um: capacity_um }
+}
+
+pub fn Reserve.can_pay(self, work: Effort, duration_ms: Size) -> Bool {
+  (work - @steady) * duration_ms <= @left_um
+}
+
+// Pays in full for an effort above the steady one. Half of what's saved by an easier one comes
+// back, so surging and then resting is always worse than running evenly.
+pub fn Reserve.pay(edit self, work: Effort, duration_ms: Size) {
+  require @can_pay(work, duration_ms)
+  claim @steady == old @steady and @capacity_um == old @capacity_um
+  claim if work >= @steady { @left_um == old @left_um - (work - @steady) * duration_ms }
+  claim if work < @steady { @left_um <= old @left_um + (@steady - work) * duration_ms }
+
+  cost_um = (work - @steady) * duration_ms
+  @left_um = if cost_um >= 0 {
+    @left_um - cost_um
+  } else {
+    min(@left_um - cost_um / 2, @capacity_um)
+  }
+}

@@ -1,0 +1,33 @@
+// The race advances a second at a time. A stride is what one runner does in one of those seconds.
+
+import ./effort { Speed }
+
+pub const tick_ms = 1_000
+
+// A stride is shorter than a tick only if the runner started partway through it.
+pub type StrideTime = Int where 1 <= it <= tick_ms
+
+// What a runner is doing.
+pub type Move =
+  // Running to their own plan, alone or at the front of a pack.
+  | own_pace
+  // Spending all that's left on the run-in to the line.
+  | kicking
+
+pub data Stride {
+  team: Size,
+  start_ms: Int,
+  duration_ms: StrideTime,
+  from_um: Int,
+  speed: Speed,
+  move: Move,
+  // What's left of the reserve after the stride.
+  reserve_um: Int,
+}
+
+pub fn Stride.to_um(self) -> Int { @from_um + @speed * @duration_ms }
+
+// Returns the first whole millisecond at which the runner is at or past the mark.
+pub fn Stride.time_at(self, mark_um: Int) -> Int {
+  @start_ms + (mark_um - @from_um).ceil_div(@speed)
+}

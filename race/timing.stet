@@ -1,0 +1,54 @@
+// Turns a runner's strides into splits and a leg time.
+
+import ./course { um_per_m }
+import ./stride { Move, Stride }
+
+// How a runner passed a kilometre mark, or the end of the leg.
+pub data Split {
+  distance_m: Int,
+  // The time since this runner started.
+  elapsed_ms: Int,
+  // What was left of the reserve at the end of that second.
+  reserve_mm: Int,
+  move: Move,
+}
+
+// One runner's leg. The start and the finish are on the race clock, which starts at the first gun.
+pub data Run {
+  start_ms: Int,
+  finish_ms: Int,
+  time_ms: Int,
+  // One for each whole kilometre, and the last at the end of the leg.
+  splits: List<Split>,
+}
+
+const split_every_m = 1_000
+
+// The record of a run that's under way.
+pub type Sheet { pub readonly start_ms: Int, length_m: Int, splits: List<Split> = [] }
+
+pub fn Sheet.new(start_ms: Int, length_m: Int) -> Sheet { Sheet { start_ms, length_m } }
+
+pub fn Sheet.record(edit self, taken: Stride) {
+  // One stride can pass both the last kilometre mark and the line.
+  while @next_mark_m() is some(mark_m) and mark_m * um_per_m <= taken.to_um() {
+    @splits.push(Split {
+      distance_m: mark_m,
+      elapsed_ms: taken.time_at(mark_m * um_per_m) - @start_ms,
+      reserve_mm: taken.reserve_um / 1_000,
+      move: taken.move,
+    })
+  }
+}
+
+fn Sheet.next_mark_m(self) -> Int? {
+  passed_m = @splits.size * split_every_m
+  if passed_m < @length_m { min(passed_m + split_every_m, @length_m) } else { none }
+}
+
+pub fn Sheet.finished_run(self) -> Run {
+  require @next_mark_m() is none
+
+  time_ms = @splits[@splits.size - 1].elapsed_ms
+  Run { start_ms: @start_ms, finish_ms: @start_ms + time_ms, time_ms, splits: @splits }
+}
