@@ -6,6 +6,7 @@ import ./race/course { Road, Stretch }
 import ./race/exchange { Cutoff, Exchange }
 import ./race/leg { Entrant, run_leg }
 import ./race/runner { Runner }
+import ./race/standings { Standing, Tally, rank }
 import ./race/timing { Run }
 
 pub data Leg {
@@ -25,6 +26,8 @@ pub data LegResult {
   exchanges: List<Exchange>,
   // Each team's run.
   runs: List<Run>,
+  // The true standings at the end of this leg, with the best first.
+  standings: List<Standing>,
 }
 
 // Why a race can't be run.
@@ -48,11 +51,11 @@ Problem is Shown {
   }
 }
 
-// Runs the whole race, and returns a result for each leg.
+// Runs the whole race, and returns a result for each leg. The last one has the final standings.
 export fn run_race(legs: [Leg], teams: [Team]) -> List<LegResult> fails Problem {
   check_entries(legs, teams)
 
-  var results = List<LegResult>()
+  var results = List<LegResult>(), tallies = List.filled(teams.size, Tally {})
   for index, leg in legs {
     exchanges: List<Exchange> = match results.last() {
       some(previous) => exchange.hand_over(previous.runs.map(run => run.finish_ms), leg.cutoff)
@@ -64,7 +67,13 @@ export fn run_race(legs: [Leg], teams: [Team]) -> List<LegResult> fails Problem 
       start_ms: if index == 0 { 0 } else { exchanges[team].left_ms },
     })
 
-    results.push(LegResult { exchanges, runs: run_leg(Road(leg.stretches), entrants) })
+    runs = run_leg(Road(leg.stretches), entrants)
+    tallies = List.filled_by(teams.size, team => {
+      was_cut_off = index > 0 and not exchanges[team].is_sash_passed
+      tallies[team].after(runs[team], was_cut_off)
+    })
+
+    results.push(LegResult { exchanges, runs, standings: rank(tallies) })
   }
 
   results

@@ -27,6 +27,24 @@ test "a late runner still finishes the leg, after their teammate has left" {
     == Exchange { arrived_ms: 400_000, left_ms: 260_000, is_sash_passed: false }
 }
 
+test "a team that was sent off early can cross the line first and still lose" {
+  legs = [kilometre(), kilometre(:behind_leader_ms(60_000))]
+  results = run_race(legs, [team_of([400, 125]), team_of([200, 250])])
+  expect results[1].runs.map(run => run.finish_ms) == [385_000, 450_000]
+  expect results[1].standings == [
+    Standing { team: 1, time_ms: 450_000, place: 1, road_place: 2, has_own_sash: true },
+    Standing { team: 0, time_ms: 525_000, place: 2, road_place: 1, has_own_sash: false },
+  ]
+}
+
+test "a team that was cut off carries the spare sash to the finish" {
+  legs = [kilometre(), kilometre(:at_ms(100_000)), kilometre()]
+  results = run_race(legs, [team_of([200, 200, 200])])
+  expect results[2].exchanges[0].is_sash_passed
+  expect results.map(leg => (leg.standings[0].time_ms, leg.standings[0].has_own_sash))
+    == [(200_000, true), (400_000, false), (600_000, false)]
+}
+
 test "cutoffs that go backward are obeyed as they're given" {
   legs = [kilometre(), kilometre(:at_ms(100_000)), kilometre(:at_ms(0))]
   results = run_race(legs, [team_of([200, 200, 200])])
