@@ -1,0 +1,68 @@
+//! Prints a race from the coach's side.
+
+use crate::meet::{Athlete, LEG_NAMES, TEAM_NAMES};
+use stet_sash::{LegResult, Move, Run};
+
+pub fn print_race(lineup: &[Athlete], results: &[LegResult]) {
+    for (index, leg) in results.iter().enumerate() {
+        println!("Leg {}, {}: {}", index + 1, LEG_NAMES[index], lineup[index].name);
+        print_cutoffs(leg);
+        print_splits(&leg.runs[0]);
+        print_standings(leg);
+    }
+}
+
+fn print_cutoffs(leg: &LegResult) {
+    for (team, exchange) in TEAM_NAMES.iter().zip(&leg.exchanges) {
+        if !exchange.is_sash_passed {
+            let (left, late) = (exchange.left_ms, exchange.arrived_ms - exchange.left_ms);
+            println!("  {team} is sent off at {}, {} before the sash", clock(left), clock(late));
+        }
+    }
+}
+
+fn print_splits(run: &Run) {
+    println!("     km       time  reserve");
+    for split in &run.splits {
+        let doing = match split.r#move {
+            Move::OwnPace => "own pace",
+            Move::Kicking => "kicking",
+        };
+        let km = split.distance_m as f64 / 1000.0;
+        let reserve_m = split.reserve_mm / 1000;
+        println!("  {km:5.1}  {:>9}  {reserve_m:5} m  {doing}", clock(split.elapsed_ms));
+    }
+}
+
+fn print_standings(leg: &LegResult) {
+    println!("  place  road  team            leg      total");
+    for standing in &leg.standings {
+        println!(
+            "  {:5}  {:4}  {:8}  {:>9}  {:>9}{}",
+            standing.place,
+            standing.road_place,
+            TEAM_NAMES[standing.team],
+            clock(leg.runs[standing.team].time_ms),
+            clock(standing.time_ms),
+            if standing.has_own_sash { "" } else { "  spare sash" },
+        );
+    }
+    println!();
+}
+
+/// Shows a time to the tenth of a second, rounded up as road times are.
+pub fn clock(ms: i64) -> String {
+    let tenths = (ms + 99) / 100;
+    let (minutes, seconds, tenth) = (tenths / 600, tenths / 10 % 60, tenths % 10);
+    match minutes / 60 {
+        0 => format!("{minutes}:{seconds:02}.{tenth}"),
+        hours => format!("{hours}:{:02}:{seconds:02}.{tenth}", minutes % 60),
+    }
+}
+
+#[test]
+fn times_round_up_and_carry() {
+    assert_eq!(clock(61_200), "1:01.2");
+    assert_eq!(clock(61_201), "1:01.3");
+    assert_eq!(clock(3_599_901), "1:00:00.0");
+}

@@ -1,0 +1,75 @@
+//! The coach's roster, his rivals and the course. All of it is invented.
+
+use stet_sash::{Cutoff, Leg, Runner, Stretch, Team};
+
+pub const LEG_NAMES: [&str; 5] = ["City", "Seafront", "Pass", "Descent", "Home"];
+
+/// The coach's own team comes first.
+pub const TEAM_NAMES: [&str; 8] =
+    ["Kitaura", "Seiran", "Hokuto", "Tsurumi", "Akagane", "Midorino", "Shiokaze", "Yamabiko"];
+
+#[derive(Clone, Copy)]
+pub struct Athlete {
+    pub name: &'static str,
+    pub runner: Runner,
+}
+
+pub fn roster() -> Vec<Athlete> {
+    let athlete = |name, seconds_per_km: i64, reserve_m, climbing, descending| Athlete {
+        name,
+        runner: Runner {
+            climbing,
+            descending,
+            ..Runner::with_defaults(seconds_per_km * 1000, reserve_m)
+        },
+    };
+    vec![
+        athlete("Aoki", 187, 220, 90, 100),
+        athlete("Endo", 177, 300, 100, 95),
+        athlete("Fujita", 183, 380, 85, 135),
+        athlete("Hara", 181, 260, 100, 100),
+        athlete("Ito", 185, 240, 135, 85),
+    ]
+}
+
+pub fn course() -> Vec<Leg> {
+    // Each stretch is its length, its climb in metres a kilometre, and its headwind in m/s.
+    let leg = |cutoff, stretches: &[(i64, i64, i64)]| Leg {
+        cutoff,
+        stretches: stretches
+            .iter()
+            .map(|&(length_m, grade_m_per_km, headwind)| Stretch {
+                length_m,
+                grade_m_per_km,
+                headwind_mm_per_s: headwind * 1000,
+            })
+            .collect(),
+    };
+    let behind = |minutes: i64| Some(Cutoff::BehindLeaderMs(minutes * 60_000));
+    let at = |minutes: i64| Some(Cutoff::AtMs(minutes * 60_000));
+    vec![
+        leg(None, &[(7000, 0, 0), (800, 25, 1), (800, -25, 1), (3400, 0, 0)]),
+        leg(behind(5), &[(3000, 0, 2), (9000, 0, 5), (2500, 8, 1)]),
+        leg(behind(5), &[(2000, 15, 0), (6500, 65, 0), (1000, 10, 3)]),
+        leg(behind(5), &[(7500, -58, -1), (2500, -8, 0)]),
+        leg(at(145), &[(6000, 0, -3), (7200, 0, 1)]),
+    ]
+}
+
+/// The coach's lineup and its rivals, in the order of `TEAM_NAMES`.
+pub fn field(lineup: &[Athlete]) -> Vec<Team> {
+    let rival_paces = [
+        [178, 176, 181, 182, 183],
+        [180, 179, 178, 183, 181],
+        [181, 180, 186, 179, 185],
+        [182, 184, 183, 184, 179],
+        [184, 183, 188, 187, 186],
+        [186, 190, 193, 191, 176],
+        [191, 195, 190, 194, 188],
+    ];
+    let rivals = rival_paces.iter().map(|paces| Team {
+        lineup: paces.map(|pace| Runner::with_defaults(pace * 1000, 280)).to_vec(),
+    });
+    let own = Team { lineup: lineup.iter().map(|athlete| athlete.runner).collect() };
+    std::iter::once(own).chain(rivals).collect()
+}

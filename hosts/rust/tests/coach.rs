@@ -1,0 +1,34 @@
+//! Runs the coach's program.
+
+use std::process::Command;
+
+/// Returns what the program printed, or else its complaint.
+fn coach(args: &[&str]) -> Result<String, String> {
+    let output = Command::new(env!("CARGO_BIN_EXE_coach")).args(args).output().unwrap();
+    let text = |bytes| String::from_utf8(bytes).unwrap();
+    if output.status.success() {
+        Ok(text(output.stdout))
+    } else {
+        Err(text(output.stderr))
+    }
+}
+
+#[test]
+fn races_the_lineup_that_is_named() {
+    let report = coach(&["Hara", "Endo", "Ito", "Fujita", "Aoki"]).unwrap();
+    assert!(report.starts_with("Leg 1, City: Hara\n"));
+    assert!(report.contains("Leg 5, Home: Aoki\n"));
+    assert!(report.contains("Yamabiko is sent off at 2:25:00.0"));
+}
+
+#[test]
+fn explains_a_bad_lineup() {
+    assert_eq!(
+        coach(&["Ito", "Ito"]).unwrap_err(),
+        "coach: Ito isn't on the roster, or is named twice\n"
+    );
+    assert_eq!(
+        coach(&["Ito"]).unwrap_err(),
+        "coach: the team at index 0 has a lineup of 1, and the course needs 5\n"
+    );
+}
