@@ -32,14 +32,30 @@ fn next_tick_end(road: Road, racers: [Racer]) -> Int? {
   (earliest_ms / tick_ms + 1) * tick_ms
 }
 
-// Moves everyone who is on the road up to the end of the tick.
+// Moves everyone who is on the road up to the end of the tick. They go from front to back, so that
+// each can answer what those ahead do in this same second.
 fn run_tick(road: Road, edit racers: [Racer], until_ms: Int) -> List<Stride> {
   var strides = List<Stride>()
-  for edit racer in racers {
-    if racer.clock_ms < until_ms and not racer.has_finished(road) {
-      strides.push(racer.run(road, until_ms - racer.clock_ms))
-    }
+  for team in road_order(road, racers, until_ms) {
+    taken = racers[team].run(road, strides, until_ms - racers[team].clock_ms)
+    strides.push(taken)
   }
 
   strides
+}
+
+// Returns the teams that are on the road in this tick, with the leader first. Of runners who are
+// level, as at a mass start, the faster counts as in front.
+fn road_order(road: Road, racers: [Racer], until_ms: Int) -> List<Size> {
+  var teams = List<Size>()
+  for team, racer in racers {
+    if racer.clock_ms < until_ms and not racer.has_finished(road) { teams.push(team) }
+  }
+
+  teams.sort_by(team => {
+    racer = racers[team]
+    (-racer.position_um, racer.clock_ms, racer.runner.pace_ms_per_km)
+  })
+
+  teams
 }

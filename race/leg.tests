@@ -62,3 +62,33 @@ test "a huge reserve buys no more than a sprint" {
   expect run_alone(flat(1_000), runner_at(200, 10_000)).time_ms
     == run_alone(flat(1_000), runner_at(200, 1_000)).time_ms
 }
+
+// Races these runners, each of whom starts at the time that's beside them.
+fn run_together(road: Road, starters: [(Runner, Int)]) -> List<Run> {
+  run_leg(road, starters.map(((who, start_ms)) => Entrant { runner: who, start_ms }))
+}
+
+test "a runner just behind another is sheltered, and the one in front gains nothing" {
+  // With no reserve to save up, the follower never gets past.
+  who = runner_at(200)
+  runs = run_together(flat(3_000), [(who, 300), (who, 0)])
+  expect runs[1] == run_alone(flat(3_000), who)
+  expect runs[1].sheltered_ms == 0
+  expect runs[0].splits[0].sheltered_by == 1
+}
+
+test "what shelter saves goes into a faster time" {
+  who = runner_at(200, 100)
+  runs = run_together(flat(3_000), [(who, 300), (who, 0)])
+  expect runs[0].time_ms < run_alone(flat(3_000), who).time_ms
+}
+
+test "time in shelter is counted from the first whole second up to the line" {
+  runs = run_together(flat(101), [(runner_at(200), 0), (runner_at(200), 300)])
+  expect runs[1].sheltered_ms == runs[1].finish_ms - 1_000
+}
+
+test "a runner who has finished, or is still waiting, shelters nobody" {
+  runs = run_together(flat(100), [(runner_at(200), 0), (runner_at(200), 60_000)])
+  expect runs.map(run => (run.time_ms, run.sheltered_ms)) == [(20_000, 0), (20_000, 0)]
+}

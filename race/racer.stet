@@ -4,7 +4,8 @@ import ./course { Road }
 import ./effort { Ground, Speed }
 import ./reserve { Reserve }
 import ./runner { Runner }
-import ./stride { Stride, StrideTime }
+import ./shelter { find_shelter }
+import ./stride { Motion, Stride, StrideTime }
 import ./tactics { Situation }
 
 pub type Racer {
@@ -31,7 +32,8 @@ pub fn Racer.new(team: Size, runner: Runner, start_ms: Int) -> Racer {
 pub fn Racer.has_finished(self, road: Road) -> Bool { @position_um >= road.length_um() }
 
 // Runs one stride. The ground where it begins counts for all of it.
-pub fn Racer.run(edit self, road: Road, duration_ms: StrideTime) -> Stride {
+// `ahead` has this tick's strides of the runners in front, with the nearest last.
+pub fn Racer.run(edit self, road: Road, ahead: [Stride], duration_ms: StrideTime) -> Stride {
   ground = Ground(@runner, road.stretch_at(@position_um))
   plan = tactics.choose_plan(Situation {
     ground,
@@ -40,19 +42,11 @@ pub fn Racer.run(edit self, road: Road, duration_ms: StrideTime) -> Stride {
     last_speed: @last_speed,
   })
 
-  @reserve.pay(ground.effort_at(plan.speed, false), duration_ms)
-  taken = Stride {
-    team: @team,
-    start_ms: @clock_ms,
-    duration_ms,
-    from_um: @position_um,
-    speed: plan.speed,
-    move: plan.move,
-    reserve_um: @reserve.left_um,
-  }
-
+  motion = Motion { start_ms: @clock_ms, duration_ms, from_um: @position_um, speed: plan.speed }
+  sheltered_by = find_shelter(motion, ahead)
+  @reserve.pay(ground.effort_at(motion.speed, sheltered_by is not none), duration_ms)
   @clock_ms += duration_ms
-  @position_um = taken.to_um()
-  @last_speed = taken.speed
-  taken
+  @position_um = motion.to_um()
+  @last_speed = motion.speed
+  Stride { team: @team, motion, move: plan.move, sheltered_by, reserve_um: @reserve.left_um }
 }

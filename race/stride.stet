@@ -14,20 +14,22 @@ pub type Move =
   // Spending all that's left on the run-in to the line.
   | kicking
 
-pub data Stride {
-  team: Size,
-  start_ms: Int,
-  duration_ms: StrideTime,
-  from_um: Int,
-  speed: Speed,
-  move: Move,
-  // What's left of the reserve after the stride.
-  reserve_um: Int,
-}
+// Running at one speed, from a time on the race clock and a position on the leg.
+pub data Motion { start_ms: Int, duration_ms: StrideTime, from_um: Int, speed: Speed }
 
-pub fn Stride.to_um(self) -> Int { @from_um + @speed * @duration_ms }
+pub fn Motion.to_um(self) -> Int { @from_um + @speed * @duration_ms }
 
 // Returns the first whole millisecond at which the runner is at or past the mark.
-pub fn Stride.time_at(self, mark_um: Int) -> Int {
+pub fn Motion.time_at(self, mark_um: Int) -> Int {
   @start_ms + (mark_um - @from_um).ceil_div(@speed)
+}
+
+pub data Stride {
+  team: Size,
+  motion: Motion,
+  move: Move,
+  // The team of the runner who kept the wind off this one.
+  sheltered_by: Size?,
+  // What's left of the reserve after the stride.
+  reserve_um: Int,
 }

@@ -11,6 +11,8 @@ pub data Split {
   // What was left of the reserve at the end of that second.
   reserve_mm: Int,
   move: Move,
+  // The team of the runner who was keeping the wind off this one.
+  sheltered_by: Size?,
 }
 
 // One runner's leg. The start and the finish are on the race clock, which starts at the first gun.
@@ -18,6 +20,8 @@ pub data Run {
   start_ms: Int,
   finish_ms: Int,
   time_ms: Int,
+  // How much of that time was spent out of the wind.
+  sheltered_ms: Int,
   // One for each whole kilometre, and the last at the end of the leg.
   splits: List<Split>,
 }
@@ -25,18 +29,30 @@ pub data Run {
 const split_every_m = 1_000
 
 // The record of a run that's under way.
-pub type Sheet { pub readonly start_ms: Int, length_m: Int, splits: List<Split> = [] }
+pub type Sheet {
+  pub readonly start_ms: Int,
+  length_m: Int,
+  sheltered_ms: Int = 0,
+  splits: List<Split> = [],
+}
 
 pub fn Sheet.new(start_ms: Int, length_m: Int) -> Sheet { Sheet { start_ms, length_m } }
 
 pub fn Sheet.record(edit self, taken: Stride) {
+  motion = taken.motion
+  if taken.sheltered_by is not none {
+    line_ms = motion.time_at(@length_m * um_per_m)
+    @sheltered_ms += min(motion.duration_ms, line_ms - motion.start_ms)
+  }
+
   // One stride can pass both the last kilometre mark and the line.
-  while @next_mark_m() is some(mark_m) and mark_m * um_per_m <= taken.to_um() {
+  while @next_mark_m() is some(mark_m) and mark_m * um_per_m <= motion.to_um() {
     @splits.push(Split {
       distance_m: mark_m,
-      elapsed_ms: taken.time_at(mark_m * um_per_m) - @start_ms,
+      elapsed_ms: motion.time_at(mark_m * um_per_m) - @start_ms,
       reserve_mm: taken.reserve_um / 1_000,
       move: taken.move,
+      sheltered_by: taken.sheltered_by,
     })
   }
 }
@@ -50,5 +66,11 @@ pub fn Sheet.finished_run(self) -> Run {
   require @next_mark_m() is none
 
   time_ms = @splits[@splits.size - 1].elapsed_ms
-  Run { start_ms: @start_ms, finish_ms: @start_ms + time_ms, time_ms, splits: @splits }
+  Run {
+    start_ms: @start_ms,
+    finish_ms: @start_ms + time_ms,
+    time_ms,
+    sheltered_ms: @sheltered_ms,
+    splits: @splits,
+  }
 }
