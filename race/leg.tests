@@ -1,4 +1,5 @@
 import ./course { Stretch }
+import ./stride
 
 fn flat(length_m: course.StretchLength) -> Road { Road([Stretch { length_m }]) }
 
@@ -91,4 +92,48 @@ test "time in shelter is counted from the first whole second up to the line" {
 test "a runner who has finished, or is still waiting, shelters nobody" {
   runs = run_together(flat(100), [(runner_at(200), 0), (runner_at(200), 60_000)])
   expect runs.map(run => (run.time_ms, run.sheltered_ms)) == [(20_000, 0), (20_000, 0)]
+}
+
+fn moves(run: Run) -> List<stride.Move> { run.spells.map(spell => spell.move) }
+
+test "equal runners who start level fall into a pack, and all beat their time alone" {
+  who = runner_at(180, 250)
+  runs = run_together(flat(10_000), List.filled(6, (who, 0)))
+  expect runs.map(run => run.splits[0].sheltered_by) == [none, 0, 1, 2, 3, 4]
+
+  alone_ms = run_alone(flat(10_000), who).time_ms
+  expect runs.all(run => run.time_ms < alone_ms)
+
+  // Those who have been resting come past to push the pace.
+  expect moves(runs[1]).has(:own_pace)
+}
+
+test "a slightly slower runner holds on in shelter, and a much slower one lets go" {
+  starters = [180, 183, 195].map(pace => (runner_at(pace, 250), 0))
+  runs = run_together(flat(10_000), starters)
+  expect runs[1].splits[4].sheltered_by == 0
+  expect runs[1].time_ms < run_alone(flat(10_000), starters[1].0).time_ms - 20_000
+  expect moves(runs[2]) == [:dropping_back, :own_pace, :kicking]
+}
+
+test "a headwind keeps a runner in the pack who would be dropped on a still day" {
+  starters = [180, 189].map(pace => (runner_at(pace, 250), 0))
+  windy = Road([Stretch { length_m: 10_000, headwind_mm_per_s: 5_000 }])
+  expect run_together(windy, starters)[1].splits[4].sheltered_by == 0
+  expect run_together(flat(10_000), starters)[1].splits[4].sheltered_by is none
+}
+
+test "a climb splits a pack into the good climbers and the poor ones" {
+  road = Road([Stretch { length_m: 3_000 }, Stretch { length_m: 5_000, grade_m_per_km: 60 }])
+  starters = [130, 130, 80, 80].map(climbing => (Runner { ..runner_at(180, 250), climbing }, 0))
+  runs = run_together(road, starters)
+  expect runs.map(run => run.splits[1].sheltered_by) == [none, 0, 1, 2]
+  expect runs.count(run => run.splits[3].sheltered_by is none) == 2
+  expect runs[2].splits[3].elapsed_ms - runs[1].splits[3].elapsed_ms > 10_000
+}
+
+test "a much faster runner goes straight past" {
+  runs = run_together(flat(5_000), [(runner_at(220), 0), (runner_at(200), 20_000)])
+  expect moves(runs[1]) == [:own_pace, :kicking]
+  expect runs[1].time_ms == 1_000_000
 }

@@ -5,7 +5,7 @@ import ./effort { Ground, Speed }
 import ./reserve { Reserve }
 import ./runner { Runner }
 import ./shelter { find_shelter }
-import ./stride { Motion, Stride, StrideTime }
+import ./stride { Motion, Move, Stride, StrideTime }
 import ./tactics { Situation }
 
 pub type Racer {
@@ -16,6 +16,7 @@ pub type Racer {
   pub readonly position_um: Int,
   pub readonly reserve: Reserve,
   last_speed: Speed,
+  last_move: Move = :own_pace,
 }
 
 pub fn Racer.new(team: Size, runner: Runner, start_ms: Int) -> Racer {
@@ -35,18 +36,22 @@ pub fn Racer.has_finished(self, road: Road) -> Bool { @position_um >= road.lengt
 // `ahead` has this tick's strides of the runners in front, with the nearest last.
 pub fn Racer.run(edit self, road: Road, ahead: [Stride], duration_ms: StrideTime) -> Stride {
   ground = Ground(@runner, road.stretch_at(@position_um))
-  plan = tactics.choose_plan(Situation {
+  unchanged = Motion { start_ms: @clock_ms, duration_ms, from_um: @position_um, speed: @last_speed }
+  situation = Situation {
     ground,
     reserve: @reserve,
     remaining_um: road.length_um() - @position_um,
-    last_speed: @last_speed,
-  })
+    unchanged,
+    last_move: @last_move,
+  }
 
-  motion = Motion { start_ms: @clock_ms, duration_ms, from_um: @position_um, speed: plan.speed }
+  plan = tactics.choose_plan(situation, ahead)
+  motion = Motion { ..unchanged, speed: plan.speed }
   sheltered_by = find_shelter(motion, ahead)
   @reserve.pay(ground.effort_at(motion.speed, sheltered_by is not none), duration_ms)
   @clock_ms += duration_ms
   @position_um = motion.to_um()
   @last_speed = motion.speed
+  @last_move = plan.move
   Stride { team: @team, motion, move: plan.move, sheltered_by, reserve_um: @reserve.left_um }
 }

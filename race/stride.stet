@@ -11,6 +11,10 @@ pub type StrideTime = Int where 1 <= it <= tick_ms
 pub type Move =
   // Running to their own plan, alone or at the front of a pack.
   | own_pace
+  // Matching the speed of a runner just ahead, to stay out of the wind.
+  | sheltering
+  // Letting a pack go, because its pace costs too much.
+  | dropping_back
   // Spending all that's left on the run-in to the line.
   | kicking
 
@@ -18,6 +22,8 @@ pub type Move =
 pub data Motion { start_ms: Int, duration_ms: StrideTime, from_um: Int, speed: Speed }
 
 pub fn Motion.to_um(self) -> Int { @from_um + @speed * @duration_ms }
+
+pub fn Motion.position_at(self, time_ms: Int) -> Int { @from_um + @speed * (time_ms - @start_ms) }
 
 // Returns the first whole millisecond at which the runner is at or past the mark.
 pub fn Motion.time_at(self, mark_um: Int) -> Int {

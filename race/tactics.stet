@@ -4,10 +4,18 @@
 import ./course { um_per_m }
 import ./effort { Effort, Ground, Speed }
 import ./reserve { Reserve }
-import ./stride { Move, tick_ms }
+import ./shelter
+import ./stride { Motion, Move, Stride, tick_ms }
 
 // What a runner knows of their own race.
-pub data Situation { ground: Ground, reserve: Reserve, remaining_um: Int, last_speed: Speed }
+pub data Situation {
+  ground: Ground,
+  reserve: Reserve,
+  remaining_um: Int,
+  // The next stride, as it would be at the speed of the last one.
+  unchanged: Motion,
+  last_move: Move,
+}
 
 pub data Plan { move: Move, speed: Speed }
 
@@ -20,9 +28,68 @@ const held_back_um = 1_200 * um_per_m
 // Nobody can work harder than this share of their steady effort, however much they have left.
 const sprint_percent = 115
 
-pub fn choose_plan(situation: Situation) -> Plan {
-  speed = situation.ground.speed_for(situation.budget())
-  Plan { move: if situation.is_kicking() { :kicking } else { :own_pace }, speed }
+// Runners take no notice of anyone further ahead than this.
+const sight_um = 100 * um_per_m
+
+// Past this gap, a runner who was dropping back is simply on their own.
+const in_touch_um = 20 * um_per_m
+
+// A follower keeps between these gaps, which are well inside the shelter, by easing off or
+// speeding up this much.
+const least_gap_um = 1 * um_per_m
+const most_gap_um = 2 * um_per_m
+const nudge = 30
+
+// `ahead` has this tick's strides of the runners in front, with the nearest last.
+pub fn choose_plan(situation: Situation, ahead: [Stride]) -> Plan {
+  own_speed = situation.ground.speed_for(situation.budget())
+  if situation.is_kicking() { return Plan { move: :kicking, speed: own_speed } }
+
+  target = situation.worth_following(ahead) else return Plan { move: :own_pace, speed: own_speed }
+  gap_um = situation.gap_to(target)
+  if gap_um <= shelter.farthest_um {
+    return situation.follow(target, ahead) else Plan { move: :dropping_back, speed: own_speed }
+  }
+
+  is_losing_touch = situation.last_move is :sheltering | :dropping_back
+    and target.speed > own_speed
+    and gap_um <= in_touch_um
+  Plan { move: if is_losing_touch { :dropping_back } else { :own_pace }, speed: own_speed }
+}
+
+// Returns the nearest runner in sight who isn't better passed. Shelter makes up for some slowness:
+// a third of what it saves, since a reserve takes back only part of a saving.
+fn Situation.worth_following(self, ahead: [Stride]) -> Motion? {
+  for other in reverse ahead {
+    if @gap_to(other.motion) > sight_um { break }
+
+    in_the_open = @ground.effort_at(other.motion.speed, false)
+    saving = in_the_open - @ground.effort_at(other.motion.speed, true)
+    if in_the_open + saving / 3 >= @budget() { return other.motion }
+  }
+
+  none
+}
+
+// Returns a plan to sit behind the target, or none if that costs too much.
+fn Situation.follow(self, target: Motion, ahead: [Stride]) -> Plan? {
+  gap_um = @gap_to(target)
+  change = if gap_um < least_gap_um { -nudge } else if gap_um > most_gap_um { nudge } else { 0 }
+  speed = try Speed.of(target.speed + change)
+
+  // A runner who is still alongside is about to be sheltered, and judges the pace as such.
+  if @ground.effort_at(target.speed, true) > @budget() { return none }
+
+  is_sheltered = shelter.find_shelter(Motion { ..@unchanged, speed }, ahead) is not none
+  if not @reserve.can_pay(@ground.effort_at(speed, is_sheltered), @unchanged.duration_ms) {
+    return none
+  }
+
+  Plan { move: :sheltering, speed }
+}
+
+fn Situation.gap_to(self, other: Motion) -> Int {
+  other.position_at(@unchanged.start_ms) - @unchanged.from_um
 }
 
 fn Situation.is_kicking(self) -> Bool { @remaining_um <= kick_um }
@@ -34,6 +101,6 @@ fn Situation.budget(self) -> Effort {
   distance_um = if @is_kicking() { @remaining_um } else { @remaining_um + held_back_um }
 
   // Even the last stride lasts a whole tick, and has to be paid for.
-  time_ms = max(distance_um / @last_speed, tick_ms)
+  time_ms = max(distance_um / @unchanged.speed, tick_ms)
   min(@reserve.steady + @reserve.left_um / time_ms, @sprint())
 }

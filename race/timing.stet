@@ -15,6 +15,9 @@ pub data Split {
   sheltered_by: Size?,
 }
 
+// A runner began a move, and kept to it until the next spell or the line.
+pub data Spell { move: Move, from_m: Int, elapsed_ms: Int }
+
 // One runner's leg. The start and the finish are on the race clock, which starts at the first gun.
 pub data Run {
   start_ms: Int,
@@ -24,6 +27,8 @@ pub data Run {
   sheltered_ms: Int,
   // One for each whole kilometre, and the last at the end of the leg.
   splits: List<Split>,
+  // Everything that the runner did, in order.
+  spells: List<Spell>,
 }
 
 const split_every_m = 1_000
@@ -34,12 +39,18 @@ pub type Sheet {
   length_m: Int,
   sheltered_ms: Int = 0,
   splits: List<Split> = [],
+  spells: List<Spell> = [],
 }
 
 pub fn Sheet.new(start_ms: Int, length_m: Int) -> Sheet { Sheet { start_ms, length_m } }
 
 pub fn Sheet.record(edit self, taken: Stride) {
   motion = taken.motion
+  if @spells.last()?.move != taken.move {
+    elapsed_ms = motion.start_ms - @start_ms
+    @spells.push(Spell { move: taken.move, from_m: motion.from_um / um_per_m, elapsed_ms })
+  }
+
   if taken.sheltered_by is not none {
     line_ms = motion.time_at(@length_m * um_per_m)
     @sheltered_ms += min(motion.duration_ms, line_ms - motion.start_ms)
@@ -72,5 +83,6 @@ pub fn Sheet.finished_run(self) -> Run {
     time_ms,
     sheltered_ms: @sheltered_ms,
     splits: @splits,
+    spells: @spells,
   }
 }

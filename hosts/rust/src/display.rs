@@ -26,8 +26,12 @@ fn print_splits(run: &Run) {
     for split in &run.splits {
         let doing = match split.r#move {
             Move::OwnPace => "own pace",
+            Move::Sheltering => "sheltering",
+            Move::DroppingBack => "dropping back",
             Move::Kicking => "kicking",
         };
+        let behind = split.sheltered_by.map(|team| format!(", behind {}", TEAM_NAMES[team]));
+        let doing = format!("{doing}{}", behind.unwrap_or_default());
         let km = split.distance_m as f64 / 1000.0;
         let reserve_m = split.reserve_mm / 1000;
         println!("  {km:5.1}  {:>9}  {reserve_m:5} m  {doing}", clock(split.elapsed_ms));
