@@ -38,6 +38,7 @@ pub fn Racer.run(edit self, road: Road, ahead: [Stride], duration_ms: StrideTime
   ground = Ground(@runner, road.stretch_at(@position_um))
   unchanged = Motion { start_ms: @clock_ms, duration_ms, from_um: @position_um, speed: @last_speed }
   situation = Situation {
+    temperament: @runner.temperament,
     ground,
     reserve: @reserve,
     remaining_um: road.length_um() - @position_um,

@@ -4,6 +4,15 @@ pub type Pace = Int where 120_000 <= it <= 1_200_000
 pub type ReserveSize = Int where 0 <= it <= 10_000
 pub type Skill = Int where 50 <= it <= 150
 
+// How much a runner will risk to be in a pack.
+pub type Temperament =
+  // Chases only across small gaps.
+  | patient
+  // Chases when the gap is worth it.
+  | balanced
+  // Will spend most of the reserve on a chase.
+  | bold
+
 pub data Runner {
   // The pace that the runner can hold without tiring, alone on a flat road in still air.
   pace_ms_per_km: Pace,
@@ -13,4 +22,5 @@ pub data Runner {
   climbing: Skill = 100,
   // 100 is ordinary. A runner with 125 gains a quarter more from a descent.
   descending: Skill = 100,
+  temperament: Temperament = :balanced,
 }

@@ -13,6 +13,8 @@ pub type Move =
   | own_pace
   // Matching the speed of a runner just ahead, to stay out of the wind.
   | sheltering
+  // Surging to catch a runner or a pack up the road.
+  | chasing
   // Letting a pack go, because its pace costs too much.
   | dropping_back
   // Spending all that's left on the run-in to the line.

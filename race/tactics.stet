@@ -4,11 +4,13 @@
 import ./course { um_per_m }
 import ./effort { Effort, Ground, Speed }
 import ./reserve { Reserve }
+import ./runner { Temperament }
 import ./shelter
 import ./stride { Motion, Move, Stride, tick_ms }
 
 // What a runner knows of their own race.
 pub data Situation {
+  temperament: Temperament,
   ground: Ground,
   reserve: Reserve,
   remaining_um: Int,
@@ -40,6 +42,16 @@ const least_gap_um = 1 * um_per_m
 const most_gap_um = 2 * um_per_m
 const nudge = 30
 
+// A chaser runs at this share of the target's speed.
+const chase_percent = 103
+
+// The most of what's left of the reserve that a runner will spend on one chase, over their budget.
+table stake_percent(temperament: Temperament) -> Int {
+  :patient  => 10
+  :balanced => 30
+  :bold     => 60
+}
+
 // `ahead` has this tick's strides of the runners in front, with the nearest last.
 pub fn choose_plan(situation: Situation, ahead: [Stride]) -> Plan {
   own_speed = situation.ground.speed_for(situation.budget())
@@ -50,6 +62,8 @@ pub fn choose_plan(situation: Situation, ahead: [Stride]) -> Plan {
   if gap_um <= shelter.farthest_um {
     return situation.follow(target, ahead) else Plan { move: :dropping_back, speed: own_speed }
   }
+
+  if situation.chase(target, own_speed) is some(plan) { return plan }
 
   is_losing_touch = situation.last_move is :sheltering | :dropping_back
     and target.speed > own_speed
@@ -81,12 +95,31 @@ fn Situation.follow(self, target: Motion, ahead: [Stride]) -> Plan? {
   if @ground.effort_at(target.speed, true) > @budget() { return none }
 
   is_sheltered = shelter.find_shelter(Motion { ..@unchanged, speed }, ahead) is not none
-  if not @reserve.can_pay(@ground.effort_at(speed, is_sheltered), @unchanged.duration_ms) {
-    return none
-  }
+  if not @can_pay(@ground.effort_at(speed, is_sheltered)) { return none }
 
   Plan { move: :sheltering, speed }
 }
+
+// Returns a plan to bridge to the target, or none if that isn't needed or wouldn't pay.
+fn Situation.chase(self, target: Motion, own_speed: Speed) -> Plan? {
+  speed = try Speed.of((target.speed * chase_percent).ceil_div(100))
+  work = @ground.effort_at(speed, false)
+  if speed <= own_speed or work > @sprint() or not @can_pay(work) { return none }
+
+  time_ms = (@gap_to(target) - shelter.farthest_um).ceil_div(speed - target.speed)
+  stake_um = (work - @budget()) * time_ms
+  if stake_um * 100 > @reserve.left_um * stake_percent(@temperament) { return none }
+
+  // There has to be road left to shelter on, and enough reserve left to stay there.
+  remaining_um = @remaining_um - speed * time_ms
+  reserve_um = @reserve.left_um - (work - @reserve.steady) * time_ms
+  if remaining_um <= kick_um or reserve_um < 0 { return none }
+  if @ground.effort_at(target.speed, true) > @budget_for(reserve_um, remaining_um) { return none }
+
+  Plan { move: :chasing, speed }
+}
+
+fn Situation.can_pay(self, work: Effort) -> Bool { @reserve.can_pay(work, @unchanged.duration_ms) }
 
 fn Situation.gap_to(self, other: Motion) -> Int {
   other.position_at(@unchanged.start_ms) - @unchanged.from_um
@@ -96,11 +129,13 @@ fn Situation.is_kicking(self) -> Bool { @remaining_um <= kick_um }
 
 fn Situation.sprint(self) -> Effort { @reserve.steady * sprint_percent / 100 }
 
-// Returns the effort that would spread the reserve evenly over the rest of the leg.
-fn Situation.budget(self) -> Effort {
-  distance_um = if @is_kicking() { @remaining_um } else { @remaining_um + held_back_um }
+fn Situation.budget(self) -> Effort { @budget_for(@reserve.left_um, @remaining_um) }
+
+// Returns the effort that would spread a reserve evenly over the rest of the leg.
+fn Situation.budget_for(self, reserve_um: Int, remaining_um: Int) -> Effort {
+  distance_um = if remaining_um <= kick_um { remaining_um } else { remaining_um + held_back_um }
 
   // Even the last stride lasts a whole tick, and has to be paid for.
   time_ms = max(distance_um / @unchanged.speed, tick_ms)
-  min(@reserve.steady + @reserve.left_um / time_ms, @sprint())
+  min(@reserve.steady + reserve_um / time_ms, @sprint())
 }

@@ -27,6 +27,7 @@ fn print_splits(run: &Run) {
         let doing = match split.r#move {
             Move::OwnPace => "own pace",
             Move::Sheltering => "sheltering",
+            Move::Chasing => "chasing",
             Move::DroppingBack => "dropping back",
             Move::Kicking => "kicking",
         };
