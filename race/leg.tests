@@ -170,3 +170,29 @@ test "nobody chases a runner whose pace they couldn't hold" {
   runs = run_together(flat(10_000), [(runner_at(170, 250), 0), (runner_at(190, 250), 2_000)])
   expect moves(runs[1]) == [:own_pace, :kicking]
 }
+
+// Returns the run of someone who starts level with a runner of three minutes a kilometre.
+fn run_with_star(seconds_per_km: Int, temperament: runner.Temperament) -> Run {
+  who = Runner { ..runner_at(seconds_per_km, 250), temperament }
+  run_together(flat(10_000), [(runner_at(180, 250), 0), (who, 0)])[1]
+}
+
+test "a bold runner who hangs on too long blows up, and loses to a patient one" {
+  bold = run_with_star(189, :bold)
+  expect moves(bold) == [:sheltering, :spent]
+  expect bold.time_ms > run_with_star(189, :patient).time_ms
+
+  // From then on there's no reserve, no kick, and a pace well below the runner's own.
+  expect bold.splits[8..].all(split => split.move == :spent and split.reserve_mm == 0)
+  expect bold.splits[9].elapsed_ms - bold.splits[8].elapsed_ms > 198_000
+}
+
+test "when the pack is only just too fast, hanging on pays" {
+  expect run_with_star(186, :bold).time_ms < run_with_star(186, :patient).time_ms - 10_000
+}
+
+test "a balanced runner overspends for a while, and then lets go in time" {
+  run = run_with_star(186, :balanced)
+  expect moves(run) == [:sheltering, :dropping_back, :own_pace, :kicking]
+  expect run.spells[1].from_m > run_with_star(186, :patient).spells[1].from_m + 1_000
+}

@@ -46,7 +46,12 @@ pub fn Racer.run(edit self, road: Road, ahead: [Stride], duration_ms: StrideTime
     last_move: @last_move,
   }
 
-  plan = tactics.choose_plan(situation, ahead)
+  var plan = tactics.choose_plan(situation, ahead)
+  if not @reserve.can_pay(situation.effort_at(plan.speed, ahead), duration_ms) {
+    @reserve.blow_up()
+    plan = tactics.struggle_on(ground, @reserve)
+  }
+
   motion = Motion { ..unchanged, speed: plan.speed }
   sheltered_by = find_shelter(motion, ahead)
   @reserve.pay(ground.effort_at(motion.speed, sheltered_by is not none), duration_ms)

@@ -9,8 +9,11 @@ pub type Reserve {
   pub readonly steady: Effort,
   pub readonly capacity_um: Int,
   pub readonly left_um: Int,
+  // True once the runner has blown up. Nothing comes back after that.
+  pub readonly is_spent: Bool = false,
 }
   claim 0 <= @left_um <= @capacity_um
+  claim if @is_spent { @left_um == 0 }
 
 pub fn Reserve.new(runner: Runner) -> Reserve {
   claim result.left_um == result.capacity_um == runner.reserve_m * 1_000_000
@@ -31,10 +34,17 @@ pub fn Reserve.pay(edit self, work: Effort, duration_ms: Size) {
   claim if work >= @steady { @left_um == old @left_um - (work - @steady) * duration_ms }
   claim if work < @steady { @left_um <= old @left_um + (@steady - work) * duration_ms }
 
+  if @is_spent { return }
+
   cost_um = (work - @steady) * duration_ms
   @left_um = if cost_um >= 0 {
     @left_um - cost_um
   } else {
     min(@left_um - cost_um / 2, @capacity_um)
   }
+}
+
+pub fn Reserve.blow_up(edit self) {
+  @left_um = 0
+  @is_spent = true
 }

@@ -16,3 +16,10 @@ test "easy running restores half of what it saves, until the reserve is full" {
   reserve.pay(reserve.steady - 1_000, 1_000)
   expect reserve.left_um == 1_000_000
 }
+
+test "nothing comes back to a runner who has blown up" {
+  var reserve = small_reserve()
+  reserve.blow_up()
+  reserve.pay(reserve.steady - 400, 1_000)
+  expect reserve.left_um == 0
+}

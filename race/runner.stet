@@ -6,11 +6,11 @@ pub type Skill = Int where 50 <= it <= 150
 
 // How much a runner will risk to be in a pack.
 pub type Temperament =
-  // Chases only across small gaps.
+  // Chases only across small gaps, and lets a pack go as soon as it costs more than planned.
   | patient
-  // Chases when the gap is worth it.
+  // Overspends a little to stay in a pack, but lets go before the reserve is empty.
   | balanced
-  // Will spend most of the reserve on a chase.
+  // Chases from far back, and hangs on until the reserve is empty. Only a bold runner can blow up.
   | bold
 
 pub data Runner {

@@ -17,6 +17,8 @@ pub type Move =
   | chasing
   // Letting a pack go, because its pace costs too much.
   | dropping_back
+  // Blown up: the reserve is gone, and the runner struggles on to the line.
+  | spent
   // Spending all that's left on the run-in to the line.
   | kicking
 

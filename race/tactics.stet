@@ -52,8 +52,23 @@ table stake_percent(temperament: Temperament) -> Int {
   :bold     => 60
 }
 
+// How far over budget a runner will go to stay in a pack, in thousandths of their steady effort.
+table daring(temperament: Temperament) -> Int {
+  :patient  => 0
+  :balanced => 8
+  :bold     => 25
+}
+
+// A runner who isn't bold stops overspending when the reserve is down to this share.
+const low_reserve_percent = 10
+
+// A runner who has blown up manages only this share of their steady effort.
+const spent_percent = 93
+
 // `ahead` has this tick's strides of the runners in front, with the nearest last.
 pub fn choose_plan(situation: Situation, ahead: [Stride]) -> Plan {
+  if situation.reserve.is_spent { return struggle_on(situation.ground, situation.reserve) }
+
   own_speed = situation.ground.speed_for(situation.budget())
   if situation.is_kicking() { return Plan { move: :kicking, speed: own_speed } }
 
@@ -69,6 +84,10 @@ pub fn choose_plan(situation: Situation, ahead: [Stride]) -> Plan {
     and target.speed > own_speed
     and gap_um <= in_touch_um
   Plan { move: if is_losing_touch { :dropping_back } else { :own_pace }, speed: own_speed }
+}
+
+pub fn struggle_on(ground: Ground, reserve: Reserve) -> Plan {
+  Plan { move: :spent, speed: ground.speed_for(reserve.steady * spent_percent / 100) }
 }
 
 // Returns the nearest runner in sight who isn't better passed. Shelter makes up for some slowness:
@@ -92,12 +111,23 @@ fn Situation.follow(self, target: Motion, ahead: [Stride]) -> Plan? {
   speed = try Speed.of(target.speed + change)
 
   // A runner who is still alongside is about to be sheltered, and judges the pace as such.
-  if @ground.effort_at(target.speed, true) > @budget() { return none }
+  if @ground.effort_at(target.speed, true) > @limit_in_pack() { return none }
 
-  is_sheltered = shelter.find_shelter(Motion { ..@unchanged, speed }, ahead) is not none
-  if not @can_pay(@ground.effort_at(speed, is_sheltered)) { return none }
+  would_blow_up = not @can_pay(@effort_at(speed, ahead))
+  if would_blow_up and @temperament is not :bold { return none }
 
   Plan { move: :sheltering, speed }
+}
+
+// Returns the hardest effort that the runner will make to stay in a pack.
+fn Situation.limit_in_pack(self) -> Effort {
+  is_low = @reserve.left_um * 100 <= @reserve.capacity_um * low_reserve_percent
+  if is_low and @temperament is not :bold { return @budget() }
+
+  // Once in a pack, a bold runner takes no account of what they've already spent.
+  is_stubborn = @temperament is :bold and @last_move is :sheltering
+  budget = if is_stubborn { @budget_for(@reserve.capacity_um, @remaining_um) } else { @budget() }
+  min(budget + @reserve.steady * daring(@temperament) / 1_000, @sprint())
 }
 
 // Returns a plan to bridge to the target, or none if that isn't needed or wouldn't pay.
@@ -117,6 +147,12 @@ fn Situation.chase(self, target: Motion, own_speed: Speed) -> Plan? {
   if @ground.effort_at(target.speed, true) > @budget_for(reserve_um, remaining_um) { return none }
 
   Plan { move: :chasing, speed }
+}
+
+// Returns what the next stride would cost at this speed, in whatever shelter it would have.
+pub fn Situation.effort_at(self, speed: Speed, ahead: [Stride]) -> Effort {
+  sheltered_by = shelter.find_shelter(Motion { ..@unchanged, speed }, ahead)
+  @ground.effort_at(speed, sheltered_by is not none)
 }
 
 fn Situation.can_pay(self, work: Effort) -> Bool { @reserve.can_pay(work, @unchanged.duration_ms) }

@@ -29,6 +29,7 @@ fn print_splits(run: &Run) {
             Move::Sheltering => "sheltering",
             Move::Chasing => "chasing",
             Move::DroppingBack => "dropping back",
+            Move::Spent => "spent",
             Move::Kicking => "kicking",
         };
         let behind = split.sheltered_by.map(|team| format!(", behind {}", TEAM_NAMES[team]));
