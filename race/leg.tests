@@ -196,3 +196,13 @@ test "a balanced runner overspends for a while, and then lets go in time" {
   expect moves(run) == [:sheltering, :dropping_back, :own_pace, :kicking]
   expect run.spells[1].from_m > run_with_star(186, :patient).spells[1].from_m + 1_000
 }
+
+test "a change of slope doesn't by itself shake anyone out of a pack" {
+  road = Road(List.filled_by(20, index => Stretch {
+    length_m: 250,
+    grade_m_per_km: index % 2 * 60 - 30,
+  }))
+
+  runs = run_together(road, [180, 185, 185, 185].map(pace => (runner_at(pace, 250), 0)))
+  for run in runs[1..] { expect moves(run) == [:sheltering, :kicking] }
+}

@@ -35,10 +35,11 @@ pub fn Racer.has_finished(self, road: Road) -> Bool { @position_um >= road.lengt
 // Runs one stride. The ground where it begins counts for all of it.
 // `ahead` has this tick's strides of the runners in front, with the nearest last.
 pub fn Racer.run(edit self, road: Road, ahead: [Stride], duration_ms: StrideTime) -> Stride {
-  ground = Ground(@runner, road.stretch_at(@position_um))
+  stretch = road.stretch_at(@position_um)
+  ground = Ground(@runner, stretch)
   unchanged = Motion { start_ms: @clock_ms, duration_ms, from_um: @position_um, speed: @last_speed }
   situation = Situation {
-    temperament: @runner.temperament,
+    runner: @runner,
     ground,
     reserve: @reserve,
     remaining_um: road.length_um() - @position_um,
@@ -59,5 +60,12 @@ pub fn Racer.run(edit self, road: Road, ahead: [Stride], duration_ms: StrideTime
   @position_um = motion.to_um()
   @last_speed = motion.speed
   @last_move = plan.move
-  Stride { team: @team, motion, move: plan.move, sheltered_by, reserve_um: @reserve.left_um }
+  Stride {
+    team: @team,
+    motion,
+    move: plan.move,
+    paced_on: plan.copied_from else stretch,
+    sheltered_by,
+    reserve_um: @reserve.left_um,
+  }
 }

@@ -1,5 +1,6 @@
 // The race advances a second at a time. A stride is what one runner does in one of those seconds.
 
+import ./course { Stretch }
 import ./effort { Speed }
 
 pub const tick_ms = 1_000
@@ -38,6 +39,8 @@ pub data Stride {
   team: Size,
   motion: Motion,
   move: Move,
+  // The road that this speed was chosen for. In a pack, that's the road under its leader.
+  paced_on: Stretch,
   // The team of the runner who kept the wind off this one.
   sheltered_by: Size?,
   // What's left of the reserve after the stride.

@@ -1,16 +1,16 @@
 // How a runner decides what to do in the next second. Nothing here changes the race: a plan is
 // only a wish, and the racer charges for whatever comes of it.
 
-import ./course { um_per_m }
+import ./course { Stretch, um_per_m }
 import ./effort { Effort, Ground, Speed }
 import ./reserve { Reserve }
-import ./runner { Temperament }
+import ./runner { Runner, Temperament }
 import ./shelter
 import ./stride { Motion, Move, Stride, tick_ms }
 
 // What a runner knows of their own race.
 pub data Situation {
-  temperament: Temperament,
+  runner: Runner,
   ground: Ground,
   reserve: Reserve,
   remaining_um: Int,
@@ -19,7 +19,16 @@ pub data Situation {
   last_move: Move,
 }
 
-pub data Plan { move: Move, speed: Speed }
+pub data Plan {
+  move: Move,
+  speed: Speed,
+  // If the speed is another runner's, this is the road that it was chosen for.
+  copied_from: Stretch? = none,
+}
+
+// A runner up the road. Their speed is judged on the road that it was chosen for, or else a leader
+// who reached each hill first would seem to have attacked or given up.
+data Target { gap_um: Int, speed: Speed, paced_on: Stretch, effort_to_follow: Effort }
 
 const kick_um = 400 * um_per_m
 
@@ -73,16 +82,15 @@ pub fn choose_plan(situation: Situation, ahead: [Stride]) -> Plan {
   if situation.is_kicking() { return Plan { move: :kicking, speed: own_speed } }
 
   target = situation.worth_following(ahead) else return Plan { move: :own_pace, speed: own_speed }
-  gap_um = situation.gap_to(target)
-  if gap_um <= shelter.farthest_um {
+  if target.gap_um <= shelter.farthest_um {
     return situation.follow(target, ahead) else Plan { move: :dropping_back, speed: own_speed }
   }
 
-  if situation.chase(target, own_speed) is some(plan) { return plan }
+  if situation.chase(target) is some(plan) { return plan }
 
   is_losing_touch = situation.last_move is :sheltering | :dropping_back
     and target.speed > own_speed
-    and gap_um <= in_touch_um
+    and target.gap_um <= in_touch_um
   Plan { move: if is_losing_touch { :dropping_back } else { :own_pace }, speed: own_speed }
 }
 
@@ -92,61 +100,65 @@ pub fn struggle_on(ground: Ground, reserve: Reserve) -> Plan {
 
 // Returns the nearest runner in sight who isn't better passed. Shelter makes up for some slowness:
 // a third of what it saves, since a reserve takes back only part of a saving.
-fn Situation.worth_following(self, ahead: [Stride]) -> Motion? {
+fn Situation.worth_following(self, ahead: [Stride]) -> Target? {
   for other in reverse ahead {
-    if @gap_to(other.motion) > sight_um { break }
+    gap_um = other.motion.position_at(@unchanged.start_ms) - @unchanged.from_um
+    if gap_um > sight_um { break }
 
-    in_the_open = @ground.effort_at(other.motion.speed, false)
-    saving = in_the_open - @ground.effort_at(other.motion.speed, true)
-    if in_the_open + saving / 3 >= @budget() { return other.motion }
+    speed = other.motion.speed
+    ground = Ground(@runner, other.paced_on)
+    in_the_open = ground.effort_at(speed, false)
+    in_shelter = ground.effort_at(speed, true)
+    if in_the_open + (in_the_open - in_shelter) / 3 >= @budget() {
+      return Target { gap_um, speed, paced_on: other.paced_on, effort_to_follow: in_shelter }
+    }
   }
 
   none
 }
 
 // Returns a plan to sit behind the target, or none if that costs too much.
-fn Situation.follow(self, target: Motion, ahead: [Stride]) -> Plan? {
-  gap_um = @gap_to(target)
+fn Situation.follow(self, target: Target, ahead: [Stride]) -> Plan? {
+  if target.effort_to_follow > @limit_in_pack() { return none }
+
+  gap_um = target.gap_um
   change = if gap_um < least_gap_um { -nudge } else if gap_um > most_gap_um { nudge } else { 0 }
   speed = try Speed.of(target.speed + change)
 
-  // A runner who is still alongside is about to be sheltered, and judges the pace as such.
-  if @ground.effort_at(target.speed, true) > @limit_in_pack() { return none }
-
   would_blow_up = not @can_pay(@effort_at(speed, ahead))
-  if would_blow_up and @temperament is not :bold { return none }
+  if would_blow_up and @runner.temperament is not :bold { return none }
 
-  Plan { move: :sheltering, speed }
+  Plan { move: :sheltering, speed, copied_from: target.paced_on }
 }
 
 // Returns the hardest effort that the runner will make to stay in a pack.
 fn Situation.limit_in_pack(self) -> Effort {
   is_low = @reserve.left_um * 100 <= @reserve.capacity_um * low_reserve_percent
-  if is_low and @temperament is not :bold { return @budget() }
+  if is_low and @runner.temperament is not :bold { return @budget() }
 
   // Once in a pack, a bold runner takes no account of what they've already spent.
-  is_stubborn = @temperament is :bold and @last_move is :sheltering
+  is_stubborn = @runner.temperament is :bold and @last_move is :sheltering
   budget = if is_stubborn { @budget_for(@reserve.capacity_um, @remaining_um) } else { @budget() }
-  min(budget + @reserve.steady * daring(@temperament) / 1_000, @sprint())
+  min(budget + @reserve.steady * daring(@runner.temperament) / 1_000, @sprint())
 }
 
 // Returns a plan to bridge to the target, or none if that isn't needed or wouldn't pay.
-fn Situation.chase(self, target: Motion, own_speed: Speed) -> Plan? {
+fn Situation.chase(self, target: Target) -> Plan? {
   speed = try Speed.of((target.speed * chase_percent).ceil_div(100))
-  work = @ground.effort_at(speed, false)
-  if speed <= own_speed or work > @sprint() or not @can_pay(work) { return none }
+  work = Ground(@runner, target.paced_on).effort_at(speed, false)
+  if work <= @budget() or work > @sprint() or not @can_pay(work) { return none }
 
-  time_ms = (@gap_to(target) - shelter.farthest_um).ceil_div(speed - target.speed)
+  time_ms = (target.gap_um - shelter.farthest_um).ceil_div(speed - target.speed)
   stake_um = (work - @budget()) * time_ms
-  if stake_um * 100 > @reserve.left_um * stake_percent(@temperament) { return none }
+  if stake_um * 100 > @reserve.left_um * stake_percent(@runner.temperament) { return none }
 
   // There has to be road left to shelter on, and enough reserve left to stay there.
   remaining_um = @remaining_um - speed * time_ms
   reserve_um = @reserve.left_um - (work - @reserve.steady) * time_ms
   if remaining_um <= kick_um or reserve_um < 0 { return none }
-  if @ground.effort_at(target.speed, true) > @budget_for(reserve_um, remaining_um) { return none }
+  if target.effort_to_follow > @budget_for(reserve_um, remaining_um) { return none }
 
-  Plan { move: :chasing, speed }
+  Plan { move: :chasing, speed: @ground.speed_for(work) }
 }
 
 // Returns what the next stride would cost at this speed, in whatever shelter it would have.
@@ -156,10 +168,6 @@ pub fn Situation.effort_at(self, speed: Speed, ahead: [Stride]) -> Effort {
 }
 
 fn Situation.can_pay(self, work: Effort) -> Bool { @reserve.can_pay(work, @unchanged.duration_ms) }
-
-fn Situation.gap_to(self, other: Motion) -> Int {
-  other.position_at(@unchanged.start_ms) - @unchanged.from_um
-}
 
 fn Situation.is_kicking(self) -> Bool { @remaining_um <= kick_um }
 
