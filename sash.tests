@@ -1,3 +1,5 @@
+import ./race/fields { AnyRunner, AnyStretch }
+
 fn kilometre(cutoff: Cutoff? = none) -> Leg {
   Leg { stretches: [Stretch { length_m: 1_000 }], cutoff }
 }
@@ -63,4 +65,71 @@ test "a race that can't be run is refused, with the reason" {
     legs: 2,
   )
   expect run_race([kilometre()], [pair]) fails :wrong_lineup_size(team: 0, runners: 2, legs: 1)
+}
+
+type Gap = Int where 0 <= it <= 400_000
+type AnyCutoff = at(Gap) | behind(Gap) | no_cutoff
+
+fn course_of(drawn: [(AnyStretch, AnyCutoff)]) -> List<Leg> {
+  var legs = drawn.map(((road, cutoff)) => Leg {
+    stretches: [road.stretch()],
+    cutoff: match cutoff {
+      :at(time_ms) => Cutoff.at_ms(time_ms)
+      :behind(gap_ms) => Cutoff.behind_leader_ms(gap_ms / 50)
+      :no_cutoff => none
+    },
+  })
+
+  legs[0].cutoff = none
+  legs
+}
+
+test "in any race, a team's time is its finish plus the head starts that cutoffs gave it" (
+  drawn: [(AnyStretch, AnyCutoff); 3],
+  lineups: [[AnyRunner; 3]; 4],
+) {
+  legs = course_of(drawn)
+  teams = lineups.map(lineup => Team { lineup: lineup.map(who => who.runner()) })
+  results = run_race(legs, teams)
+  expect results == run_race(legs, teams)
+
+  for index, leg in results {
+    expect leg.standings.map(standing => standing.team).sorted() == [0, 1, 2, 3]
+    expect leg.standings.map(standing => standing.time_ms).is_sorted()
+
+    for standing in leg.standings {
+      exchanges = results[1..index + 1].map(earlier => earlier.exchanges[standing.team])
+      head_start_ms = exchanges.sum(each_one => each_one.arrived_ms - each_one.left_ms)
+      run = leg.runs[standing.team]
+      expect standing.time_ms == run.finish_ms + head_start_ms
+      expect standing.has_own_sash == (head_start_ms == 0)
+      expect standing.road_place == 1 + leg.runs.count(other => other.finish_ms < run.finish_ms)
+      check_splits(run, legs[index].stretches[0].length_m)
+    }
+  }
+}
+
+fn check_splits(run: Run, length_m: Int) {
+  last = run.splits[run.splits.size - 1]
+  expect (last.distance_m, last.elapsed_ms) == (length_m, run.time_ms)
+  expect 0 <= run.sheltered_ms <= run.time_ms and run.time_ms > 0
+  expect (run.spells[0].from_m, run.spells[0].elapsed_ms) == (0, 0)
+  expect run.spells.all(spell => spell.from_m < length_m and spell.elapsed_ms < run.time_ms)
+}
+
+test "the order of entry makes no difference between teams whose paces differ" {
+  legs = List.filled_by(3, index => Leg {
+    stretches: [Stretch { length_m: 3_000, headwind_mm_per_s: 2_000 }],
+    cutoff: if index == 0 { none } else { Cutoff.behind_leader_ms(1_000) },
+  })
+
+  teams = List.filled_by(7, team => Team {
+    lineup: List.filled_by(3, leg => Runner {
+      pace_ms_per_km: 180_000 + team * (leg + 2) % 7 * 3_000,
+      reserve_m: 100,
+    }),
+  })
+
+  forward = run_race(legs, teams)[2].runs.map(run => run.finish_ms)
+  expect run_race(legs, teams.reversed())[2].runs.map(run => run.finish_ms) == forward.reversed()
 }

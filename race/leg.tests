@@ -1,4 +1,6 @@
 import ./course { Stretch }
+import ./effort { Ground }
+import ./fields { AnyRunner, AnyStretch }
 import ./stride
 
 fn flat(length_m: course.StretchLength) -> Road { Road([Stretch { length_m }]) }
@@ -205,4 +207,71 @@ test "a change of slope doesn't by itself shake anyone out of a pack" {
 
   runs = run_together(road, [180, 185, 185, 185].map(pace => (runner_at(pace, 250), 0)))
   for run in runs[1..] { expect moves(run) == [:sheltering, :kicking] }
+}
+
+// Steps through a leg, and keeps its own books of where everyone is and what they have left.
+// Returns the moves that it saw.
+fn audit(road: Road, entrants: [Entrant]) -> Set<stride.Move> {
+  var racers = line_up(entrants), seen = Set<stride.Move>()
+  var clocks_ms = entrants.map(entrant => entrant.start_ms)
+  var positions_um = List.filled(entrants.size, 0)
+  var reserves_um = entrants.map(entrant => entrant.runner.reserve_m * 1_000_000)
+  while next_tick_end(road, racers) is some(until_ms) {
+    before_um = copy positions_um
+    strides = run_tick(road, edit racers, until_ms)
+    for taken in strides {
+      expect taken.motion.start_ms == clocks_ms[taken.team]
+      expect before_um[taken.team] < road.length_um()
+      positions_um[taken.team] += taken.motion.speed * (until_ms - clocks_ms[taken.team])
+      clocks_ms[taken.team] = until_ms
+    }
+
+    for taken in strides {
+      team = taken.team
+      close_ahead = strides.filter_map(other => {
+        is_close = other.motion.start_ms == taken.motion.start_ms
+          and 500_000 <= before_um[other.team] - before_um[team] <= 3_000_000
+          and 500_000 <= positions_um[other.team] - positions_um[team] <= 3_000_000
+        if is_close { other.team } else { none }
+      })
+
+      expect taken.sheltered_by == close_ahead.last()
+
+      who = entrants[team].runner
+      ground = Ground(who, road.stretch_at(before_um[team]))
+      work = ground.effort_at(taken.motion.speed, not close_ahead.is_empty())
+      cost_um = (work - effort.steady_effort(who)) * (until_ms - taken.motion.start_ms)
+      expect 0 <= taken.reserve_um <= min(reserves_um[team] - cost_um, who.reserve_m * 1_000_000)
+      if taken.move is :spent { expect who.temperament is :bold }
+
+      reserves_um[team] = taken.reserve_um
+      seen.add(taken.move)
+    }
+  }
+
+  expect positions_um.all(position_um => position_um >= road.length_um())
+  seen
+}
+
+type Delay = Int where 0 <= it <= 5_000
+
+test "in any leg, shelter and reserve are accounted for in every second" (
+  stretches: [AnyStretch; 3],
+  starters: [(AnyRunner, Delay); 6],
+) {
+  entrants = starters.map(((who, start_ms)) => Entrant { runner: who.runner(), start_ms })
+  _ = audit(Road(stretches.map(drawn => drawn.stretch())), entrants)
+}
+
+test "the same holds for a full field on a long leg, in which every move is made" {
+  road = Road([0, 20, -20, 5].map(grade_m_per_km => {
+    Stretch { length_m: 3_000, grade_m_per_km, headwind_mm_per_s: 1_000 }
+  }))
+
+  entrants = List.filled_by(21, team => Entrant {
+    runner: Runner { ..runner_at(175 + team, 200), temperament: runner.Temperament.all[team % 3] },
+    start_ms: team % 4 * 1_700,
+  })
+
+  expect audit(road, entrants).size == stride.Move.all.size
 }
