@@ -53,6 +53,28 @@ Problem is Shown {
 
 // Runs the whole race, and returns a result for each leg. The last one has the final standings.
 export fn run_race(legs: [Leg], teams: [Team]) -> List<LegResult> fails Problem {
+  claim succeeds
+    == (teams.size > 0
+      and legs.size > 0
+      and legs[0].cutoff is none
+      and legs.all(leg => leg.stretches.size > 0)
+      and teams.all(team => team.lineup.size == legs.size))
+
+  claim if succeeds { result.size == legs.size }
+  claim if succeeds {
+    every leg in result { has_a_run_for_each(leg, teams.size) }
+  }
+
+  claim if succeeds {
+    every run in result[0].runs { run.start_ms == 0 }
+  }
+
+  claim if succeeds {
+    every index in 1..legs.size {
+      starts_fairly(result[index], result[index - 1], legs[index].cutoff)
+    }
+  }
+
   check_entries(legs, teams)
 
   var results = List<LegResult>(), tallies = List.filled(teams.size, Tally {})
@@ -77,6 +99,22 @@ export fn run_race(legs: [Leg], teams: [Team]) -> List<LegResult> fails Problem 
   }
 
   results
+}
+
+spec fn has_a_run_for_each(leg: LegResult, team_count: Int) -> Bool {
+  leg.runs.size == team_count
+    and every run in leg.runs { run.time_ms == run.finish_ms - run.start_ms }
+}
+
+// Each runner starts on receiving the sash or at the cutoff, and the exchanges say which it was.
+spec fn starts_fairly(leg: LegResult, previous: LegResult, cutoff: Cutoff?) -> Bool {
+  arrivals_ms = previous.runs.map(run => run.finish_ms)
+  leg.exchanges.size == leg.runs.size == arrivals_ms.size and every team, run in leg.runs {
+    run.start_ms == exchange.due_to_leave_ms(arrivals_ms[team], arrivals_ms, cutoff)
+      and leg.exchanges[team].arrived_ms == arrivals_ms[team]
+      and leg.exchanges[team].left_ms == run.start_ms
+      and leg.exchanges[team].is_sash_passed == (run.start_ms == arrivals_ms[team])
+  }
 }
 
 fn check_entries(legs: [Leg], teams: [Team]) fails Problem {

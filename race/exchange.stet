@@ -20,9 +20,24 @@ pub data Exchange {
   is_sash_passed: Bool,
 }
 
+// A runner leaves on receiving the sash or at the cutoff, whichever comes first.
+pub spec fn due_to_leave_ms(sash_ms: Int, arrivals_ms: [Int], cutoff: Cutoff?) -> Int {
+  match cutoff {
+    none => sash_ms
+    some(:at_ms(time_ms)) => min(sash_ms, time_ms)
+    some(:behind_leader_ms(gap_ms)) => min(sash_ms, (arrivals_ms.min() else sash_ms) + gap_ms)
+  }
+}
+
 // Takes and returns one item for each team.
 pub fn hand_over(arrivals_ms: [Int], cutoff: Cutoff?) -> List<Exchange> {
   require not arrivals_ms.is_empty()
+  claim result.size == arrivals_ms.size
+  claim every team, exchange in result {
+    exchange.arrived_ms == arrivals_ms[team]
+      and exchange.left_ms == due_to_leave_ms(arrivals_ms[team], arrivals_ms, cutoff)
+      and exchange.is_sash_passed == (exchange.left_ms == exchange.arrived_ms)
+  }
 
   cutoff_ms = cutoff.map(rule => rule.time_ms(arrivals_ms))
   arrivals_ms.map(arrived_ms => Exchange(arrived_ms, cutoff_ms))

@@ -11,6 +11,11 @@ pub data Entrant { runner: Runner, start_ms: Int }
 
 // Takes and returns one item for each team.
 pub fn run_leg(road: Road, entrants: [Entrant]) -> List<Run> {
+  claim result.size == entrants.size
+  claim every team, run in result {
+    run.start_ms == entrants[team].start_ms and run.time_ms == run.finish_ms - run.start_ms
+  }
+
   var racers = line_up(entrants)
   var sheets = entrants.map(entrant => Sheet(entrant.start_ms, road.length_m))
   while next_tick_end(road, racers) is some(until_ms) {
