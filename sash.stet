@@ -6,7 +6,7 @@ import ./race/course { Road, Stretch }
 import ./race/exchange { Cutoff, Exchange }
 import ./race/leg { Entrant, run_leg }
 import ./race/runner { Runner }
-import ./race/standings { Standing, Tally, rank }
+import ./race/standings { Standing, Tally, is_ranking, rank }
 import ./race/timing { Run }
 
 pub data Leg {
@@ -75,10 +75,27 @@ export fn run_race(legs: [Leg], teams: [Team]) -> List<LegResult> fails Problem 
     }
   }
 
+  claim if succeeds {
+    every leg in result { is_ranking(leg.standings, teams.size) }
+  }
+
+  claim if succeeds { has_true_times(result) }
+  claim if succeeds {
+    every leg in result { gains_nothing_by_cutoffs(leg) }
+  }
+
   check_entries(legs, teams)
 
   var results = List<LegResult>(), tallies = List.filled(teams.size, Tally {})
   for index, leg in legs {
+    invariant results.size == index and tallies.size == teams.size
+    invariant every team, tally in tallies { tally.time_ms == sum_of_leg_times(results, team) }
+    invariant has_true_times(results)
+    invariant every earlier in results { gains_nothing_by_cutoffs(earlier) }
+    invariant if results.last() is some(latest) {
+      every team, tally in tallies { tally.time_ms >= latest.runs[team].finish_ms }
+    }
+
     exchanges: List<Exchange> = match results.last() {
       some(previous) => exchange.hand_over(previous.runs.map(run => run.finish_ms), leg.cutoff)
       none => []
@@ -104,6 +121,26 @@ export fn run_race(legs: [Leg], teams: [Team]) -> List<LegResult> fails Problem 
 spec fn has_a_run_for_each(leg: LegResult, team_count: Int) -> Bool {
   leg.runs.size == team_count
     and every run in leg.runs { run.time_ms == run.finish_ms - run.start_ms }
+}
+
+// After every leg, a team's time is exactly the sum of its runners' leg times.
+spec fn has_true_times(results: [LegResult]) -> Bool {
+  every index, leg in results {
+    every standing in leg.standings {
+      standing.time_ms == sum_of_leg_times(results[..index + 1], standing.team)
+    }
+  }
+}
+
+spec fn sum_of_leg_times(results: [LegResult], team: Int) -> Int {
+  results.sum(leg => leg.runs.get(team)?.time_ms else 0)
+}
+
+// Being sent off early never gives a team a better time than the race clock showed as it arrived.
+spec fn gains_nothing_by_cutoffs(leg: LegResult) -> Bool {
+  every standing in leg.standings {
+    leg.runs.get(standing.team) is some(run) and standing.time_ms >= run.finish_ms
+  }
 }
 
 // Each runner starts on receiving the sash or at the cutoff, and the exchanges say which it was.

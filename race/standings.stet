@@ -26,8 +26,24 @@ pub data Standing {
   has_own_sash: Bool,
 }
 
+// Every team is listed once, in order of time, and is placed behind just those that were faster.
+pub spec fn is_ranking(standings: [Standing], team_count: Int) -> Bool {
+  standings.size == team_count
+    and every standing in standings { standing.team < team_count }
+    and every team in 0..team_count {
+      any standing in standings { standing.team == team }
+    }
+    and every at in 1..standings.size { standings[at - 1].time_ms <= standings[at].time_ms }
+    and every standing in standings {
+      standing.place == 1 + standings.count(other => other.time_ms < standing.time_ms)
+    }
+}
+
 // Takes a tally for each team, and returns the standings with the best first.
 pub fn rank(tallies: [Tally]) -> List<Standing> {
+  claim is_ranking(result, tallies.size)
+  claim every standing in result { standing.time_ms == tallies[standing.team].time_ms }
+
   var standings = List.filled_by(tallies.size, team => standing_of(team, tallies))
   standings.sort_by(standing => standing.time_ms)
   standings
