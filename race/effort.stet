@@ -11,6 +11,9 @@ const top_speed = 20_000
 // The speed that the same work would give on a flat road with no air, in millimetres a second.
 pub type Effort = Int where it >= 0
 
+// Even the slowest runner's steady effort is enough to keep moving on any road.
+pub type SteadyEffort = Effort where it >= 800
+
 // Costs are in millionths of what a metre of flat road costs with no air.
 const flat_cost = 1_000_000
 
@@ -69,6 +72,6 @@ pub fn steady_speed(runner: Runner) -> Speed {
 }
 
 // The effort that neither spends the runner's reserve nor restores it.
-pub fn steady_effort(runner: Runner) -> Effort {
+pub fn steady_effort(runner: Runner) -> SteadyEffort {
   Ground { hill_cost: flat_cost, headwind: 0 }.effort_at(steady_speed(runner), false)
 }

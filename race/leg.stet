@@ -2,7 +2,7 @@
 // others but its start times.
 
 import ./course { Road }
-import ./racer { Racer }
+import ./racer { Racer, is_sheltered_fairly }
 import ./runner { Runner }
 import ./stride { Stride, tick_ms }
 import ./timing { Run, Sheet }
@@ -40,8 +40,27 @@ fn next_tick_end(road: Road, racers: [Racer]) -> Int? {
 // Moves everyone who is on the road up to the end of the tick. They go from front to back, so that
 // each can answer what those ahead do in this same second.
 fn run_tick(road: Road, edit racers: [Racer], until_ms: Int) -> List<Stride> {
+  proved require every team, racer in racers { racer.team == team }
+  claim every team, racer in racers { racer.team == team }
+
+  // Each stride is the real movement of its team's runner, and shelter comes only from another.
+  claim every taken in result {
+    taken.team < racers.size and is_move_of(taken, (old racers)[taken.team], racers[taken.team])
+  }
+
+  claim every taken in result {
+    is_sheltered_fairly(taken, result) and taken.sheltered_by != taken.team
+  }
+
   var strides = List<Stride>()
-  for team in road_order(road, racers, until_ms) {
+  order = road_order(road, racers, until_ms)
+  for done, team in order {
+    invariant strides.size == done and every at, taken in strides { taken.team == order[at] }
+    invariant every later in order[done..] { racers[later] == (old racers)[later] }
+    invariant every taken in strides {
+      is_move_of(taken, (old racers)[taken.team], racers[taken.team])
+    }
+
     taken = racers[team].run(road, strides, until_ms - racers[team].clock_ms)
     strides.push(taken)
   }
@@ -49,9 +68,22 @@ fn run_tick(road: Road, edit racers: [Racer], until_ms: Int) -> List<Stride> {
   strides
 }
 
+spec fn is_move_of(taken: Stride, before: Racer, after: Racer) -> Bool {
+  motion = taken.motion
+  before.clock_ms == motion.start_ms
+    and before.position_um == motion.from_um
+    and after.clock_ms == motion.start_ms + motion.duration_ms
+    and after.position_um == motion.from_um + motion.speed * motion.duration_ms
+}
+
 // Returns the teams that are on the road in this tick, with the leader first. Of runners who are
 // level, as at a mass start, the faster counts as in front.
 fn road_order(road: Road, racers: [Racer], until_ms: Int) -> List<Size> {
+  claim every team in result { team < racers.size }
+  claim every i in 0..result.size {
+    every j in 0..i { result[i] != result[j] }
+  }
+
   var teams = List<Size>()
   for team, racer in racers {
     if racer.clock_ms < until_ms and not racer.has_finished(road) { teams.push(team) }

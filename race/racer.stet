@@ -4,7 +4,7 @@ import ./course { Road }
 import ./effort { Ground, Speed }
 import ./reserve { Reserve }
 import ./runner { Runner }
-import ./shelter { find_shelter }
+import ./shelter { find_shelter, is_close_ahead }
 import ./stride { Motion, Move, Stride, StrideTime }
 import ./tactics { Situation }
 
@@ -32,9 +32,33 @@ pub fn Racer.new(team: Size, runner: Runner, start_ms: Int) -> Racer {
 
 pub fn Racer.has_finished(self, road: Road) -> Bool { @position_um >= road.length_um() }
 
+// Any shelter comes from one of the others, who is close ahead.
+pub spec fn is_sheltered_fairly(own: Stride, others: [Stride]) -> Bool {
+  if own.sheltered_by is some(team) {
+    any other in others {
+      other.team == team and is_close_ahead(other.motion, own.motion)
+    }
+  }
+}
+
 // Runs one stride. The ground where it begins counts for all of it.
 // `ahead` has this tick's strides of the runners in front, with the nearest last.
 pub fn Racer.run(edit self, road: Road, ahead: [Stride], duration_ms: StrideTime) -> Stride {
+  claim result.team == @team == old @team
+  claim result.motion.start_ms == old @clock_ms and result.motion.from_um == old @position_um
+  claim @clock_ms == old @clock_ms + result.motion.duration_ms
+  claim @position_um == old @position_um + result.motion.speed * result.motion.duration_ms
+  claim is_sheltered_fairly(result, ahead)
+
+  // The stride is paid for in full, at the price of open air unless it was sheltered.
+  spec terrain = Ground(old @runner, road.stretch_at(old @position_um))
+  claim {
+    work = terrain.effort_at(result.motion.speed, result.sheltered_by is not none)
+    @reserve.left_um <= old @reserve.left_um - (work - old @reserve.steady) * duration_ms
+  }
+
+  claim result.reserve_um == @reserve.left_um and @reserve.capacity_um == old @reserve.capacity_um
+
   stretch = road.stretch_at(@position_um)
   ground = Ground(@runner, stretch)
   unchanged = Motion { start_ms: @clock_ms, duration_ms, from_um: @position_um, speed: @last_speed }

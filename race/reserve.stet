@@ -1,12 +1,12 @@
 // The limited reserve that pays for any effort above a runner's steady one.
 
 import ./course { um_per_m }
-import ./effort { Effort }
+import ./effort { Effort, SteadyEffort }
 import ./runner { Runner }
 
 // Work is measured as a distance: an effort multiplied by the time that it's kept up.
 pub type Reserve {
-  pub readonly steady: Effort,
+  pub readonly steady: SteadyEffort,
   pub readonly capacity_um: Int,
   pub readonly left_um: Int,
   // True once the runner has blown up. Nothing comes back after that.
@@ -29,7 +29,7 @@ pub fn Reserve.can_pay(self, work: Effort, duration_ms: Size) -> Bool {
 // Pays in full for an effort above the steady one. Half of what's saved by an easier one comes
 // back, so surging and then resting is always worse than running evenly.
 pub fn Reserve.pay(edit self, work: Effort, duration_ms: Size) {
-  require @can_pay(work, duration_ms)
+  proved require @can_pay(work, duration_ms)
   claim @steady == old @steady and @capacity_um == old @capacity_um
   claim if work >= @steady { @left_um == old @left_um - (work - @steady) * duration_ms }
   claim if work < @steady { @left_um <= old @left_um + (@steady - work) * duration_ms }

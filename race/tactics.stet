@@ -95,6 +95,10 @@ pub fn choose_plan(situation: Situation, ahead: [Stride]) -> Plan {
 }
 
 pub fn struggle_on(ground: Ground, reserve: Reserve) -> Plan {
+  // This needs no reserve, so every runner can reach the line.
+  claim ground.effort_at(result.speed, false) <= reserve.steady
+  claim ground.effort_at(result.speed, true) <= reserve.steady
+
   Plan { move: :spent, speed: ground.speed_for(reserve.steady * spent_percent / 100) }
 }
 
