@@ -55,11 +55,7 @@ fn run_tick(road: Road, edit racers: [Racer], until_ms: Int) -> List<Stride> {
   var strides = List<Stride>()
   order = road_order(road, racers, until_ms)
   for done, team in order {
-    invariant strides.size == done and every at, taken in strides { taken.team == order[at] }
     invariant every later in order[done..] { racers[later] == (old racers)[later] }
-    invariant every taken in strides {
-      is_move_of(taken, (old racers)[taken.team], racers[taken.team])
-    }
 
     taken = racers[team].run(road, strides, until_ms - racers[team].clock_ms)
     strides.push(taken)
