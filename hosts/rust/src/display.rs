@@ -7,6 +7,7 @@ pub fn print_race(lineup: &[Athlete], results: &[LegResult]) {
     for (index, leg) in results.iter().enumerate() {
         println!("Leg {}, {}: {}", index + 1, LEG_NAMES[index], lineup[index].name);
         print_cutoffs(leg);
+        print_spells(&leg.runs[0]);
         print_splits(&leg.runs[0]);
         print_standings(leg);
     }
@@ -21,19 +22,29 @@ fn print_cutoffs(leg: &LegResult) {
     }
 }
 
+fn print_spells(run: &Run) {
+    for spell in &run.spells {
+        println!("  from {:5} m  {}", spell.from_m, describe(spell.r#move));
+    }
+    println!("  out of the wind for {}% of the leg", run.sheltered_ms * 100 / run.time_ms);
+}
+
+fn describe(what: Move) -> &'static str {
+    match what {
+        Move::OwnPace => "own pace",
+        Move::Sheltering => "sheltering",
+        Move::Chasing => "chasing",
+        Move::DroppingBack => "dropping back",
+        Move::Spent => "spent",
+        Move::Kicking => "kicking",
+    }
+}
+
 fn print_splits(run: &Run) {
     println!("     km       time  reserve");
     for split in &run.splits {
-        let doing = match split.r#move {
-            Move::OwnPace => "own pace",
-            Move::Sheltering => "sheltering",
-            Move::Chasing => "chasing",
-            Move::DroppingBack => "dropping back",
-            Move::Spent => "spent",
-            Move::Kicking => "kicking",
-        };
         let behind = split.sheltered_by.map(|team| format!(", behind {}", TEAM_NAMES[team]));
-        let doing = format!("{doing}{}", behind.unwrap_or_default());
+        let doing = format!("{}{}", describe(split.r#move), behind.unwrap_or_default());
         let km = split.distance_m as f64 / 1000.0;
         let reserve_m = split.reserve_mm / 1000;
         println!("  {km:5.1}  {:>9}  {reserve_m:5} m  {doing}", clock(split.elapsed_ms));

@@ -1,7 +1,9 @@
 //! The coach's program. It races the lineup that's named, or else the roster in its own order.
+//! With `--best` it races every lineup, and lists the best.
 
 mod display;
 mod meet;
+mod search;
 
 use meet::Athlete;
 use std::{error::Error, process::ExitCode};
@@ -10,6 +12,7 @@ fn main() -> ExitCode {
     let args: Vec<String> = std::env::args().skip(1).collect();
     let outcome = match args.as_slice() {
         [] => show_race(&meet::roster()),
+        [flag] if flag == "--best" => show_best(),
         names => pick(names).and_then(|lineup| show_race(&lineup)),
     };
     if let Err(error) = outcome {
@@ -33,5 +36,16 @@ fn pick(names: &[String]) -> Result<Vec<Athlete>, Box<dyn Error>> {
 fn show_race(lineup: &[Athlete]) -> Result<(), Box<dyn Error>> {
     let results = stet_sash::run_race(&meet::course(), &meet::field(lineup))?;
     display::print_race(lineup, &results);
+    Ok(())
+}
+
+fn show_best() -> Result<(), Box<dyn Error>> {
+    let trials = search::try_every_lineup(&meet::roster())?;
+    println!("The best of {} lineups:", trials.len());
+    for trial in trials.iter().take(5) {
+        let names: Vec<_> = trial.lineup.iter().map(|athlete| athlete.name).collect();
+        let time = display::clock(trial.standing.time_ms);
+        println!("  place {}  {time}  {}", trial.standing.place, names.join(" "));
+    }
     Ok(())
 }

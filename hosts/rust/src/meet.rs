@@ -1,6 +1,6 @@
 //! The coach's roster, his rivals and the course. All of it is invented.
 
-use stet_sash::{Cutoff, Leg, Runner, Stretch, Team};
+use stet_sash::{Cutoff, Leg, Runner, Stretch, Team, Temperament};
 
 pub const LEG_NAMES: [&str; 5] = ["City", "Seafront", "Pass", "Descent", "Home"];
 
@@ -15,20 +15,22 @@ pub struct Athlete {
 }
 
 pub fn roster() -> Vec<Athlete> {
-    let athlete = |name, seconds_per_km: i64, reserve_m, climbing, descending| Athlete {
-        name,
-        runner: Runner {
-            climbing,
-            descending,
-            ..Runner::with_defaults(seconds_per_km * 1000, reserve_m)
-        },
-    };
+    let athlete =
+        |name, seconds_per_km: i64, reserve_m, climbing, descending, temperament| Athlete {
+            name,
+            runner: Runner {
+                climbing,
+                descending,
+                temperament,
+                ..Runner::with_defaults(seconds_per_km * 1000, reserve_m)
+            },
+        };
     vec![
-        athlete("Aoki", 187, 220, 90, 100),
-        athlete("Endo", 177, 300, 100, 95),
-        athlete("Fujita", 183, 380, 85, 135),
-        athlete("Hara", 181, 260, 100, 100),
-        athlete("Ito", 185, 240, 135, 85),
+        athlete("Aoki", 184, 140, 90, 100, Temperament::Bold),
+        athlete("Endo", 177, 300, 100, 95, Temperament::Balanced),
+        athlete("Fujita", 183, 380, 85, 135, Temperament::Bold),
+        athlete("Hara", 181, 260, 100, 100, Temperament::Balanced),
+        athlete("Ito", 185, 240, 135, 85, Temperament::Patient),
     ]
 }
 

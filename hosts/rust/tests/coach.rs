@@ -32,3 +32,27 @@ fn explains_a_bad_lineup() {
         "coach: the team at index 0 has a lineup of 1, and the course needs 5\n"
     );
 }
+
+#[test]
+fn the_best_lineup_puts_the_climber_on_the_pass() {
+    let report = coach(&["--best"]).unwrap();
+    let lines: Vec<_> = report.lines().collect();
+    assert_eq!(lines[0], "The best of 120 lineups:");
+
+    let words: Vec<_> = lines[1].split_whitespace().collect();
+    let (time, lineup) = (words[2], &words[3..]);
+    assert_eq!(lineup[2], "Ito");
+
+    // Racing that lineup by name gives the same time.
+    let race = coach(lineup).unwrap();
+    let final_row = race.lines().rfind(|line| line.contains("Kitaura")).unwrap();
+    assert!(final_row.ends_with(time), "{final_row}");
+}
+
+#[test]
+fn shows_where_a_runner_blew_up() {
+    let report = coach(&[]).unwrap();
+    let first_leg = report.split("Leg 2").next().unwrap();
+    assert!(first_leg.contains("from     0 m  sheltering"));
+    assert!(first_leg.contains("0 m  spent"));
+}
