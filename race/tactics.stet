@@ -36,7 +36,7 @@ const kick_um = 400 * um_per_m
 // to kick with.
 const held_back_um = 1_200 * um_per_m
 
-// Nobody can work harder than this share of their steady effort, however much they have left.
+// Nobody plans to work harder than this share of their steady effort, however much they have left.
 const sprint_percent = 115
 
 // Runners take no notice of anyone further ahead than this.
