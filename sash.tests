@@ -1,4 +1,5 @@
-import ./race/fields { AnyRunner, AnyStretch }
+import ./race/fields { AnyRoad, AnyRunner }
+import ./race/model { run_leg_plainly }
 
 fn kilometre(cutoff: Cutoff? = none) -> Leg {
   Leg { stretches: [Stretch { length_m: 1_000 }], cutoff }
@@ -70,9 +71,9 @@ test "a race that can't be run is refused, with the reason" {
 type Gap = Int where 0 <= it <= 400_000
 type AnyCutoff = at(Gap) | behind(Gap) | no_cutoff
 
-fn course_of(drawn: [(AnyStretch, AnyCutoff)]) -> List<Leg> {
+fn course_of(drawn: [(AnyRoad, AnyCutoff)]) -> List<Leg> {
   var legs = drawn.map(((road, cutoff)) => Leg {
-    stretches: [road.stretch()],
+    stretches: road.stretches(),
     cutoff: match cutoff {
       :at(time_ms) => Cutoff.at_ms(time_ms)
       :behind(gap_ms) => Cutoff.behind_leader_ms(gap_ms / 50)
@@ -85,7 +86,7 @@ fn course_of(drawn: [(AnyStretch, AnyCutoff)]) -> List<Leg> {
 }
 
 test "in any race, a team's time is its finish plus the head starts that cutoffs gave it" (
-  drawn: [(AnyStretch, AnyCutoff); 3],
+  drawn: [(AnyRoad, AnyCutoff); 3],
   lineups: [[AnyRunner; 3]; 4],
 ) {
   legs = course_of(drawn)
@@ -104,7 +105,7 @@ test "in any race, a team's time is its finish plus the head starts that cutoffs
       expect standing.time_ms == run.finish_ms + head_start_ms
       expect standing.has_own_sash == (head_start_ms == 0)
       expect standing.road_place == 1 + leg.runs.count(other => other.finish_ms < run.finish_ms)
-      check_splits(run, legs[index].stretches[0].length_m)
+      check_splits(run, legs[index].stretches.sum(stretch => stretch.length_m))
     }
   }
 }
@@ -115,6 +116,61 @@ fn check_splits(run: Run, length_m: Int) {
   expect 0 <= run.sheltered_ms <= run.time_ms and run.time_ms > 0
   expect (run.spells[0].from_m, run.spells[0].elapsed_ms) == (0, 0)
   expect run.spells.all(spell => spell.from_m < length_m and spell.elapsed_ms < run.time_ms)
+}
+
+// Expects each leg's runs to be those of the caller's runners on the caller's road.
+fn check_against_model(legs: [Leg], teams: [Team], results: [LegResult]) {
+  for index, leg in legs {
+    runs = results[index].runs
+    entrants = List.filled_by(teams.size, team => {
+      Entrant { runner: teams[team].lineup[index], start_ms: runs[team].start_ms }
+    })
+
+    expect runs == run_leg_plainly(leg.stretches, entrants)
+  }
+}
+
+test "in any race, the splits and spells are those of a plain model" (
+  drawn: [(AnyRoad, AnyCutoff); 2],
+  lineups: [[AnyRunner; 2]; 4],
+) {
+  legs = course_of(drawn)
+  teams = lineups.map(lineup => Team { lineup: lineup.map(who => who.runner()) })
+  check_against_model(legs, teams, run_race(legs, teams))
+}
+
+test "the same holds for a full field on long legs, whose splits show every kind of shelter" {
+  legs = List.filled_by(2, index => Leg {
+    stretches: [0, 30, -20, 5].map(grade_m_per_km => {
+      Stretch { length_m: 2_101 + index * 400, grade_m_per_km, headwind_mm_per_s: 1_000 }
+    }),
+    cutoff: if index == 0 { none } else { Cutoff.behind_leader_ms(60_500) },
+  })
+
+  teams = List.filled_by(21, team => Team {
+    lineup: List.filled_by(2, leg => Runner {
+      pace_ms_per_km: 175_000 + team * (leg * 7 + 1) % 21 * 1_000,
+      reserve_m: 200,
+      temperament: runner.Temperament.all[team % 3],
+    }),
+  })
+
+  results = run_race(legs, teams)
+  check_against_model(legs, teams, results)
+
+  splits = results.flat_map(leg => leg.runs.flat_map(run => run.splits))
+  expect splits.any(split => split.move is :sheltering and split.sheltered_by is not none)
+  expect splits.any(split => split.move is :sheltering and split.sheltered_by is none)
+  expect splits.any(split => split.move is not :sheltering and split.sheltered_by is not none)
+}
+
+test "a leg's stretches are run in the order that they're given" {
+  climb = Stretch { length_m: 1_000, grade_m_per_km: 50 }
+  legs = [Leg { stretches: [Stretch { length_m: 1_000 }, climb] }]
+  splits = run_race(legs, [team_of([200])])[0].runs[0].splits
+
+  // The climb is run at 4,235 mm/s.
+  expect splits.map(split => split.elapsed_ms) == [200_000, 436_128]
 }
 
 test "the order of entry makes no difference between teams whose paces differ" {

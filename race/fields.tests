@@ -18,6 +18,20 @@ pub fn AnyStretch.stretch(self) -> Stretch {
   }
 }
 
+type Straight = Int where 0 <= it <= 2_500
+type Stretches = List<AnyStretch> where 1 <= it.size <= 4
+
+// A leg's road. Its first stretch may be followed by a long flat one, so that many legs pass a
+// kilometre mark or two, and have room for tactics before the kick.
+pub data AnyRoad { drawn: Stretches, straight_m: Straight, is_long: Bool }
+
+pub fn AnyRoad.stretches(self) -> List<Stretch> {
+  var stretches = @drawn.map(drawn => drawn.stretch())
+  length_m = @straight_m + if @is_long { 1_500 } else { 0 }
+  if length_m > 0 { stretches.insert(1, Stretch { length_m }) }
+  stretches
+}
+
 pub type AnyRunner = rival(Handicap, SmallReserve, runner.Temperament) | twin | outsider(Runner)
 
 pub fn AnyRunner.runner(self) -> Runner {
