@@ -54,6 +54,20 @@ test "cutoffs that go backward are obeyed as they're given" {
   expect starts_and_finishes(results, 0) == [(0, 200_000), (100_000, 300_000), (0, 200_000)]
 }
 
+test "a cutoff behind the leader counts from the first on the road, who may not lead the standings" {
+  legs = [kilometre(), kilometre(:behind_leader_ms(60_000)), kilometre(:behind_leader_ms(10_000))]
+  results = run_race(legs, [team_of([400, 125, 200]), team_of([200, 250, 200])])
+  expect results[1].standings[0].team == 1
+  expect results[2].exchanges[1]
+    == Exchange { arrived_ms: 450_000, left_ms: 395_000, is_sash_passed: false }
+}
+
+test "runners on different legs never shelter one another" {
+  // The second leg starts 1.5 m behind the first, at the same pace.
+  results = run_race([kilometre(), kilometre(:at_ms(300))], [team_of([200, 200])])
+  expect results.map(leg => leg.runs[0].sheltered_ms) == [0, 0]
+}
+
 test "a race that can't be run is refused, with the reason" {
   pair = team_of([200, 200])
   expect run_race([kilometre()], []) fails :no_teams
@@ -66,6 +80,16 @@ test "a race that can't be run is refused, with the reason" {
     legs: 2,
   )
   expect run_race([kilometre()], [pair]) fails :wrong_lineup_size(team: 0, runners: 2, legs: 1)
+}
+
+test "each reason is put in words" {
+  expect "{Problem.no_teams}" == "the race has no teams"
+  expect "{Problem.no_legs}" == "the course has no legs"
+  expect "{Problem.cutoff_on_first_leg}"
+    == "the first leg starts at the gun, so it can't have a cutoff"
+  expect "{Problem.leg_without_road(leg: 2)}" == "the leg at index 2 has no stretches"
+  expect "{Problem.wrong_lineup_size(team: 1, runners: 4, legs: 5)}"
+    == "the team at index 1 has a lineup of 4, and the course needs 5"
 }
 
 type Gap = Int where 0 <= it <= 400_000

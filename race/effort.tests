@@ -10,6 +10,12 @@ test "a steady effort on a flat road in still air gives the runner's pace" (runn
   expect speed_on(runner, 0) == steady_speed(runner)
 }
 
+test "a pace is rounded to the nearest millimetre a second" {
+  // These are 5,555.56 and 5,263.16 mm/s.
+  expect [180_000, 190_000].map(pace => steady_speed(Runner { ..ordinary, pace_ms_per_km: pace }))
+    == [5_556, 5_263]
+}
+
 test "a climb costs more than the same descent gives back" {
   expect speed_on(ordinary, 50) == 4_235
   expect speed_on(ordinary, -50) == 5_354
@@ -30,6 +36,14 @@ test "a very steep descent is slower than a moderate one" {
   expect speed_on(ordinary, -200) < speed_on(ordinary, -150)
 }
 
+test "a descent helps most at 15%, and not at all at 30%" {
+  costs = [-149, -150, -151, -300].map(grade_m_per_km => {
+    Ground(ordinary, Stretch { length_m: 1, grade_m_per_km }).hill_cost
+  })
+
+  expect costs == [776_500, 775_000, 776_500, 1_000_000]
+}
+
 test "a tailwind at most cancels the drag" {
   expect speed_on(ordinary, 0, 4_000) == 4_633
   expect speed_on(ordinary, 0, -6_000) == 5_208
@@ -43,6 +57,13 @@ test "shelter saves more in a headwind, and nothing in a strong tailwind" {
   })
 
   expect savings == [405, 125, 0]
+}
+
+test "on a still day, shelter is worth about 5 seconds a kilometre" {
+  // This runner's pace is 180 seconds a kilometre, and these speeds are 176 and 174.
+  steady = steady_effort(Runner { ..ordinary, pace_ms_per_km: 180_000 })
+  ground = Ground { hill_cost: flat_cost, headwind: 0 }
+  expect ground.effort_at(5_682, true) < steady < ground.effort_at(5_747, true)
 }
 
 test "going faster never costs less, and nor does leaving shelter" (

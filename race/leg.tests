@@ -45,6 +45,17 @@ test "each stretch slows or speeds only its own part of the leg" {
   expect seconds == [200, 436, 623]
 }
 
+test "the stretch where a second begins counts for all of it" {
+  wall = Stretch { length_m: 4, grade_m_per_km: 300 }
+  times_ms = [100, 101].map(length_m => {
+    road = Road([Stretch { length_m }, wall, Stretch { length_m: 196 - length_m }])
+    run_alone(road, runner_at(200)).time_ms
+  })
+
+  // Seconds begin at 100 m and 105 m, so the second wall is stepped over.
+  expect times_ms[0] > 40_000 and times_ms[1] == 40_000
+}
+
 test "a lone runner spends the reserve evenly, and kicks with the last of it" {
   run = run_alone(flat(10_000), runner_at(200, 280))
 
@@ -108,6 +119,23 @@ test "equal runners who start level fall into a pack, and all beat their time al
 
   // Those who have been resting come past to push the pace.
   expect moves(runs[1]).has(:own_pace)
+}
+
+test "of runners who start level, the faster goes in front, whichever was entered first" {
+  runs = run_together(flat(3_000), [182, 181, 180].map(pace => (runner_at(pace, 100), 0)))
+  expect runs.map(run => run.splits[0].sheltered_by) == [1, 2, none]
+}
+
+test "a runner who has just crossed the line gives shelter until that second ends" {
+  // The first finishes at 20.2 s, and the second is 1.5 m behind.
+  runs = run_together(flat(101), [(runner_at(200), 0), (runner_at(200), 300)])
+  expect runs.map(run => run.finish_ms / 1_000) == [20, 20]
+  expect runs[1].splits[0].sheltered_by == 0
+
+  // Here the second finishes in the next second, when the first has gone.
+  later = run_together(flat(104), [(runner_at(200), 0), (runner_at(200), 300)])
+  expect later.map(run => run.finish_ms / 1_000) == [20, 21]
+  expect later[1].splits[0].sheltered_by is none
 }
 
 test "a slightly slower runner holds on in shelter, and a much slower one lets go" {

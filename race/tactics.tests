@@ -1,0 +1,79 @@
+// The numbers here are written out, so that a change to one of the module's constants is noticed.
+
+const level = Stretch { length_m: 10_000 }
+
+// Someone whose pace is 5 m/s, and whose steady effort is 5,208.
+fn at_start(temperament: Temperament, reserve_m: Int, remaining_m: Int = 10_000) -> Situation {
+  runner = Runner { pace_ms_per_km: 200_000, reserve_m, temperament }
+  Situation {
+    runner,
+    ground: Ground(runner, level),
+    reserve: Reserve(runner),
+    remaining_um: remaining_m * 1_000_000,
+    unchanged: Motion { start_ms: 0, duration_ms: 1_000, from_um: 0, speed: 5_000 },
+    last_move: :own_pace,
+  }
+}
+
+fn other_at(from_um: Int, speed: Speed) -> Stride {
+  motion = Motion { start_ms: 0, duration_ms: 1_000, from_um, speed }
+  Stride { team: 1, motion, move: :own_pace, paced_on: level, sheltered_by: none, reserve_um: 0 }
+}
+
+test "the kick begins just 400 m from the line, in a pack or out of one" {
+  at_the_mark = at_start(each(Temperament.all), 10, remaining_m: 400)
+  just_short = Situation { ..at_the_mark, remaining_um: 400_000_001 }
+  pack = [other_at(1_500_000, 5_100)]
+  expect [at_the_mark, just_short].map(own => choose_plan(own, []).move) == [:kicking, :own_pace]
+  expect [at_the_mark, just_short].map(own => choose_plan(own, pack).move)
+    == [:kicking, :sheltering]
+}
+
+test "a runner who could afford any chase makes one from 100 m back, and no further" {
+  own = at_start(:bold, 2_000, remaining_m: 40_000)
+  moves = [3_000_000, 3_000_001, 100_000_000, 100_000_001].map(gap_um => {
+    choose_plan(own, [other_at(gap_um, 5_200)]).move
+  })
+
+  expect moves == [:sheltering, :chasing, :chasing, :own_pace]
+}
+
+test "a runner who has blown up runs at 93% of their steady effort, even in a pack or at the line" {
+  var own = at_start(:bold, 250, remaining_m: each(10_000, 100))
+  own.reserve.blow_up()
+
+  // 93% of 5,208 is 4,843, and this speed costs just that.
+  expect choose_plan(own, [other_at(1_500_000, 4_700)]) == Plan { move: :spent, speed: 4_673 }
+  expect own.ground.effort_at(4_673, false) == 4_843
+}
+
+test "a patient runner lets go at the planned effort, a balanced one later, and a bold one last" {
+  fastest_packs = Temperament.all.map(temperament => {
+    var speed = 5_200
+    own = at_start(temperament, 280)
+    while choose_plan(own, [other_at(1_500_000, speed + 1)]).move is :sheltering { speed += 1 }
+    own.ground.effort_at(speed, true)
+  })
+
+  // The plan is 5,208 and 125 from the reserve. The others add 0.8% and 2.5% of the 5,208.
+  expect fastest_packs == [5_333, 5_374, 5_463]
+}
+
+test "a follower eases off when too close, and speeds up when slipping out of shelter" {
+  speeds = [999_999, 1_000_000, 2_000_000, 2_000_001].map(gap_um => {
+    choose_plan(at_start(:balanced, 280), [other_at(gap_um, 5_150)]).speed
+  })
+
+  expect speeds == [5_120, 5_150, 5_150, 5_180]
+}
+
+test "only a bold runner follows a pack into a second that they can't pay for" {
+  // The leader's speed was chosen on the flat, and this runner is still on the climb before it.
+  moves = Temperament.all.map(temperament => {
+    own = at_start(temperament, 0)
+    ground = Ground(own.runner, Stretch { length_m: 100, grade_m_per_km: 50 })
+    choose_plan(Situation { ..own, ground }, [other_at(1_500_000, 5_000)]).move
+  })
+
+  expect moves == [:dropping_back, :dropping_back, :sheltering]
+}
