@@ -16,12 +16,32 @@ pub data Stretch {
 // Positions are in micrometres, so that millimetres a second times milliseconds needs no rounding.
 pub const um_per_m = 1_000_000
 
+pub spec fn total_m(stretches: [Stretch]) -> Int { stretches.sum(stretch => stretch.length_m) }
+
+// The stretch that a runner is on, found by walking from the start. It's none from the line on.
+pub spec fn stretch_under(stretches: [Stretch], position_um: Int) -> Stretch? {
+  first = try stretches.first()
+  beyond_um = position_um - first.length_m * 1_000_000
+  if beyond_um < 0 { first } else { stretch_under(stretches[1..], beyond_um) }
+}
+
 // One leg's stretches, laid end to end.
-pub type Road { stretches: List<Stretch>, ends_um: List<Int>, pub readonly length_m: Int }
+pub type Road {
+  pub readonly stretches: List<Stretch>,
+  ends_um: List<Int>,
+  pub readonly length_m: Int,
+}
+  claim @length_m == total_m(@stretches) and @ends_um.size == @stretches.size
+  claim every at, end_um in @ends_um { end_um == total_m(@stretches[..at + 1]) * 1_000_000 }
 
 pub fn Road.new(stretches: [Stretch]) -> Road {
+  claim result.stretches == stretches
+
   var ends_um = List<Int>(), length_m = 0
-  for stretch in stretches {
+  for done, stretch in stretches {
+    invariant length_m == total_m(stretches[..done]) and ends_um.size == done
+    invariant every at, end_um in ends_um { end_um == total_m(stretches[..at + 1]) * 1_000_000 }
+
     length_m += stretch.length_m
     ends_um.push(length_m * um_per_m)
   }
@@ -33,5 +53,21 @@ pub fn Road.length_um(self) -> Int { @length_m * um_per_m }
 
 // The position has to be short of the finish.
 pub fn Road.stretch_at(self, position_um: Int) -> Stretch {
-  @stretches[@ends_um.partition_point(end_um => end_um <= position_um)]
+  claim stretch_under(@stretches, position_um) == result
+
+  at = @ends_um.partition_point(end_um => end_um <= position_um)
+  proof is_found_by_walking(@stretches, at, position_um)
+  @stretches[at]
+}
+
+proof fn is_found_by_walking(stretches: [Stretch], at: Int, position_um: Int) {
+  claim if 0 <= at < stretches.size
+      and (at == 0 or total_m(stretches[..at]) * 1_000_000 <= position_um)
+      and position_um < total_m(stretches[..at + 1]) * 1_000_000 {
+    stretch_under(stretches, position_um) == stretches[at]
+  }
+
+  if 0 < at < stretches.size {
+    is_found_by_walking(stretches[1..], at - 1, position_um - stretches[0].length_m * 1_000_000)
+  }
 }
