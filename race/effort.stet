@@ -55,6 +55,8 @@ pub fn Ground.effort_at(self, speed: Speed, is_sheltered: Bool) -> Effort {
 
 // Returns the fastest speed that the effort pays for, out of shelter.
 pub fn Ground.speed_for(self, effort: Effort) -> Speed {
+  claim terminates
+  claim never panics
   claim result == 1 or @effort_at(result, false) <= effort
   claim result == top_speed or @effort_at(result + 1, false) > effort
 

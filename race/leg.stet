@@ -75,7 +75,10 @@ spec fn is_move_of(taken: Stride, before: Racer, after: Racer) -> Bool {
 // Returns the teams that are on the road in this tick, with the leader first. Of runners who are
 // level, as at a mass start, the faster counts as in front.
 fn road_order(road: Road, racers: [Racer], until_ms: Int) -> List<Size> {
-  claim every team in result { team < racers.size }
+  claim every team in result {
+    team < racers.size and racers[team].position_um < road.length_m * 1_000_000
+  }
+
   claim every i in 0..result.size {
     every j in 0..i { result[i] != result[j] }
   }

@@ -3,6 +3,7 @@
 import ./course { Road }
 import ./effort { Ground, Speed }
 import ./reserve { Reserve }
+import ./rules { Progress, is_fair_stride, progress_after }
 import ./runner { Runner }
 import ./shelter { find_shelter, is_close_ahead }
 import ./stride { Motion, Move, Stride, StrideTime }
@@ -17,6 +18,18 @@ pub type Racer {
   pub readonly reserve: Reserve,
   last_speed: Speed,
   last_move: Move = :own_pace,
+}
+  claim @reserve.steady == effort.steady_effort(@runner)
+  claim @reserve.capacity_um == @runner.reserve_m * 1_000_000
+  claim if @reserve.is_spent { @runner.temperament is :bold }
+
+pub spec fn Racer.progress(self) -> Progress {
+  Progress {
+    clock_ms: @clock_ms,
+    position_um: @position_um,
+    reserve_um: @reserve.left_um,
+    has_blown_up: @reserve.is_spent,
+  }
 }
 
 pub fn Racer.new(team: Size, runner: Runner, start_ms: Int) -> Racer {
@@ -44,10 +57,11 @@ pub spec fn is_sheltered_fairly(own: Stride, others: [Stride]) -> Bool {
 // Runs one stride. The ground where it begins counts for all of it.
 // `ahead` has this tick's strides of the runners in front, with the nearest last.
 pub fn Racer.run(edit self, road: Road, ahead: [Stride], duration_ms: StrideTime) -> Stride {
+  proved require @position_um < road.length_m * 1_000_000
   claim result.team == @team == old @team
-  claim result.motion.start_ms == old @clock_ms and result.motion.from_um == old @position_um
-  claim @clock_ms == old @clock_ms + result.motion.duration_ms
-  claim @position_um == old @position_um + result.motion.speed * result.motion.duration_ms
+  claim result.motion.duration_ms == duration_ms and @runner == old @runner
+  claim is_fair_stride(result, (old self).progress(), @runner, road.stretches)
+  claim @progress() == progress_after(result)
   claim is_sheltered_fairly(result, ahead)
 
   // The stride is paid for in full, at the price of open air unless it was sheltered.
@@ -56,8 +70,6 @@ pub fn Racer.run(edit self, road: Road, ahead: [Stride], duration_ms: StrideTime
     work = terrain.effort_at(result.motion.speed, result.sheltered_by is not none)
     @reserve.left_um <= old @reserve.left_um - (work - old @reserve.steady) * duration_ms
   }
-
-  claim result.reserve_um == @reserve.left_um and @reserve.capacity_um == old @reserve.capacity_um
 
   stretch = road.stretch_at(@position_um)
   ground = Ground(@runner, stretch)

@@ -30,9 +30,11 @@ pub fn Reserve.can_pay(self, work: Effort, duration_ms: Size) -> Bool {
 // back, so surging and then resting is always worse than running evenly.
 pub fn Reserve.pay(edit self, work: Effort, duration_ms: Size) {
   proved require @can_pay(work, duration_ms)
-  claim @steady == old @steady and @capacity_um == old @capacity_um
+  claim @steady == old @steady and @capacity_um == old @capacity_um and @is_spent == old @is_spent
   claim if work >= @steady { @left_um == old @left_um - (work - @steady) * duration_ms }
-  claim if work < @steady { @left_um <= old @left_um + (@steady - work) * duration_ms }
+  claim if work < @steady and not @is_spent {
+    @left_um == min(old @left_um + (@steady - work) * duration_ms / 2, @capacity_um)
+  }
 
   if @is_spent { return }
 

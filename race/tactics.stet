@@ -76,6 +76,28 @@ const spent_percent = 93
 
 // `ahead` has this tick's strides of the runners in front, with the nearest last.
 pub fn choose_plan(situation: Situation, ahead: [Stride]) -> Plan {
+  claim (result.move is :spent) == situation.reserve.is_spent
+  claim if situation.reserve.is_spent {
+    result.speed == situation.ground.speed_for(situation.reserve.steady * 93 / 100)
+  } else {
+    (result.move is :kicking) == (situation.remaining_um <= 400_000_000)
+  }
+
+  claim if result.move is :chasing {
+    any other in ahead {
+      gap_um = other.motion.position_at(situation.unchanged.start_ms) - situation.unchanged.from_um
+      3_000_000 < gap_um <= 100_000_000
+    }
+  }
+
+  // Only a bold runner in a pack plans a stride that they can't pay for.
+  claim if result.move is :sheltering {
+    situation.runner.temperament is :bold
+      or situation.can_pay(situation.effort_at(result.speed, ahead))
+  } else {
+    situation.can_pay(situation.ground.effort_at(result.speed, false))
+  }
+
   if situation.reserve.is_spent { return struggle_on(situation.ground, situation.reserve) }
 
   own_speed = situation.ground.speed_for(situation.budget())

@@ -1,0 +1,62 @@
+// The rules that every stride obeys. Only claims use these. Their numbers are written out, and not
+// shared with the code, so that a slip in the code can't change them too.
+
+import ./course { Stretch, stretch_under, total_m }
+import ./effort { Ground, steady_effort }
+import ./runner { Runner }
+import ./stride { Stride }
+
+// Where a runner has got to, between two strides.
+pub spec data Progress { clock_ms: Int, position_um: Int, reserve_um: Int, has_blown_up: Bool }
+
+pub spec fn progress_after(taken: Stride) -> Progress {
+  motion = taken.motion
+  Progress {
+    clock_ms: motion.start_ms + motion.duration_ms,
+    position_um: motion.from_um + motion.speed * motion.duration_ms,
+    reserve_um: taken.reserve_um,
+    has_blown_up: taken.move is :spent,
+  }
+}
+
+// The stride goes on from the last one, and is run by this runner on these stretches.
+pub spec fn is_fair_stride(
+  taken: Stride,
+  before: Progress,
+  runner: Runner,
+  stretches: [Stretch],
+) -> Bool {
+  remaining_um = total_m(stretches) * 1_000_000 - before.position_um
+  taken.motion.start_ms == before.clock_ms
+    and taken.motion.from_um == before.position_um
+    and remaining_um > 0
+    and 0 <= taken.reserve_um <= runner.reserve_m * 1_000_000
+    and stretch_under(stretches, before.position_um) is some(stretch)
+    and if taken.move is :spent {
+      is_struggle(taken, runner, Ground(runner, stretch))
+    } else {
+      not before.has_blown_up
+        and is_paid_for(taken, before.reserve_um, runner, Ground(runner, stretch))
+        and (taken.move is :kicking) == (remaining_um <= 400_000_000)
+    }
+}
+
+// Effort above the steady one is paid for in full, at the price of open air unless there was
+// shelter. Half of what an easier effort saves comes back, until the reserve is full.
+spec fn is_paid_for(taken: Stride, before_um: Int, runner: Runner, ground: Ground) -> Bool {
+  work = ground.effort_at(taken.motion.speed, taken.sheltered_by is not none)
+  cost_um = (work - steady_effort(runner)) * taken.motion.duration_ms
+  taken.reserve_um
+    == if cost_um >= 0 {
+      before_um - cost_um
+    } else {
+      min(before_um + -cost_um / 2, runner.reserve_m * 1_000_000)
+    }
+}
+
+// Only a bold runner blows up. They have no reserve, and run at 93% of their steady effort.
+spec fn is_struggle(taken: Stride, runner: Runner, ground: Ground) -> Bool {
+  runner.temperament is :bold
+    and taken.reserve_um == 0
+    and taken.motion.speed == ground.speed_for(steady_effort(runner) * 93 / 100)
+}
