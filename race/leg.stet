@@ -5,7 +5,7 @@ import ./course { Road }
 import ./racer { Racer, is_sheltered_fairly }
 import ./runner { Runner }
 import ./stride { Stride, tick_ms }
-import ./timing { Run, Sheet }
+import ./timing { Run, Sheet, reached_um }
 
 pub data Entrant { runner: Runner, start_ms: Int }
 
@@ -19,7 +19,13 @@ pub fn run_leg(road: Road, entrants: [Entrant]) -> List<Run> {
   var racers = line_up(entrants)
   var sheets = entrants.map(entrant => Sheet(entrant.start_ms, road.length_m))
   while next_tick_end(road, racers) is some(until_ms) {
-    for taken in run_tick(road, edit racers, until_ms) { sheets[taken.team].record(taken) }
+    invariant sheets.size == racers.size == entrants.size
+    invariant every team, sheet in sheets {
+      sheet.start_ms == entrants[team].start_ms
+        and reached_um(sheet.track) == racers[team].position_um
+    }
+
+    record_tick(edit sheets, run_tick(road, edit racers, until_ms))
   }
 
   sheets.map(sheet => sheet.finished_run())
@@ -27,6 +33,49 @@ pub fn run_leg(road: Road, entrants: [Entrant]) -> List<Run> {
 
 fn line_up(entrants: [Entrant]) -> List<Racer> {
   List.filled_by(entrants.size, team => Racer(team, entrants[team].runner, entrants[team].start_ms))
+}
+
+fn record_tick(edit sheets: [Sheet], strides: [Stride]) {
+  proved require has_one_each(strides)
+  proved require every taken in strides {
+    taken.team < sheets.size and taken.motion.from_um == reached_um(sheets[taken.team].track)
+  }
+
+  claim every taken in strides {
+    sheets[taken.team].track == (old sheets)[taken.team].track + [taken]
+  }
+
+  claim every team, sheet in sheets {
+    before = (old sheets)[team]
+    sheet.start_ms == before.start_ms
+      and sheet.length_m == before.length_m
+      and (has_moved(team, strides) or sheet.track == before.track)
+  }
+
+  for done, taken in strides {
+    invariant every earlier in strides[..done] {
+      sheets[earlier.team].track == (old sheets)[earlier.team].track + [earlier]
+    }
+
+    invariant every team, sheet in sheets {
+      before = (old sheets)[team]
+      sheet.start_ms == before.start_ms
+        and sheet.length_m == before.length_m
+        and (has_moved(team, strides[..done]) or sheet.track == before.track)
+    }
+
+    sheets[taken.team].record(taken)
+  }
+}
+
+spec fn has_one_each(strides: [Stride]) -> Bool {
+  every i in 0..strides.size {
+    every j in 0..i { strides[i].team != strides[j].team }
+  }
+}
+
+spec fn has_moved(team: Int, strides: [Stride]) -> Bool {
+  any taken in strides { taken.team == team }
 }
 
 // Ticks end on the race clock's whole seconds, and those with nobody on the road are skipped.
@@ -52,10 +101,17 @@ fn run_tick(road: Road, edit racers: [Racer], until_ms: Int) -> List<Stride> {
     is_sheltered_fairly(taken, result) and taken.sheltered_by != taken.team
   }
 
+  claim has_one_each(result)
+  claim every team, racer in racers { has_moved(team, result) or racer == (old racers)[team] }
+
   var strides = List<Stride>()
   order = road_order(road, racers, until_ms)
   for done, team in order {
     invariant every later in order[done..] { racers[later] == (old racers)[later] }
+    invariant strides.size == done and every at, taken in strides { taken.team == order[at] }
+    invariant every other, racer in racers {
+      has_moved(other, strides) or racer == (old racers)[other]
+    }
 
     taken = racers[team].run(road, strides, until_ms - racers[team].clock_ms)
     strides.push(taken)

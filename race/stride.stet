@@ -32,6 +32,8 @@ pub fn Motion.position_at(self, time_ms: Int) -> Int { @from_um + @speed * (time
 
 // Returns the first whole millisecond at which the runner is at or past the mark.
 pub fn Motion.time_at(self, mark_um: Int) -> Int {
+  claim @speed * (result - @start_ms - 1) < mark_um - @from_um <= @speed * (result - @start_ms)
+
   @start_ms + (mark_um - @from_um).ceil_div(@speed)
 }
 

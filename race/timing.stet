@@ -1,5 +1,6 @@
 // Turns a runner's strides into splits and a leg time.
 
+import ./account { has_true_spells, has_true_splits, is_true_account, time_in_shelter_ms }
 import ./course { um_per_m }
 import ./stride { Move, Stride }
 
@@ -36,15 +37,35 @@ const split_every_m = 1_000
 // The record of a run that's under way.
 pub type Sheet {
   pub readonly start_ms: Int,
-  length_m: Int,
+  pub readonly length_m: Int,
   sheltered_ms: Int = 0,
   splits: List<Split> = [],
   spells: List<Spell> = [],
+  // The strides so far. They aren't stored, and only proofs can read them.
+  pub readonly track: ProofOnly<List<Stride>> = proof_only([]),
+}
+  claim has_true_splits(@splits, @track, @start_ms, @length_m)
+  claim has_true_spells(@spells, @track, @start_ms)
+  claim @sheltered_ms == time_in_shelter_ms(@track, @length_m)
+  claim @splits.size == 0 or (@splits.size - 1) * 1_000 < @length_m
+  // No mark that has been reached is without its split.
+  claim if next_mark_m(@splits.size, @length_m) is some(mark_m) {
+    reached_um(@track) < mark_m * 1_000_000
+  }
+
+pub spec fn reached_um(track: [Stride]) -> Int {
+  last = track.last() else return 0
+  last.motion.from_um + last.motion.speed * last.motion.duration_ms
 }
 
 pub fn Sheet.new(start_ms: Int, length_m: Int) -> Sheet { Sheet { start_ms, length_m } }
 
 pub fn Sheet.record(edit self, taken: Stride) {
+  proved require taken.motion.from_um == reached_um(@track)
+  claim @track == old @track + [taken]
+  claim @start_ms == old @start_ms and @length_m == old @length_m
+
+  @track = proof_only(@track + [taken])
   motion = taken.motion
   if @spells.last()?.move != taken.move {
     elapsed_ms = motion.start_ms - @start_ms
@@ -57,7 +78,14 @@ pub fn Sheet.record(edit self, taken: Stride) {
   }
 
   // One stride can pass both the last kilometre mark and the line.
-  while @next_mark_m() is some(mark_m) and mark_m * um_per_m <= motion.to_um() {
+  while next_mark_m(@splits.size, @length_m) is some(mark_m)
+      and mark_m * um_per_m <= motion.to_um() {
+    invariant has_true_splits(@splits, @track, @start_ms, @length_m)
+    invariant @splits.size == 0 or (@splits.size - 1) * 1_000 < @length_m
+    invariant if next_mark_m(@splits.size, @length_m) is some(next_m) {
+      motion.from_um < next_m * 1_000_000
+    }
+
     @splits.push(Split {
       distance_m: mark_m,
       elapsed_ms: motion.time_at(mark_m * um_per_m) - @start_ms,
@@ -68,13 +96,14 @@ pub fn Sheet.record(edit self, taken: Stride) {
   }
 }
 
-fn Sheet.next_mark_m(self) -> Int? {
-  passed_m = @splits.size * split_every_m
-  if passed_m < @length_m { min(passed_m + split_every_m, @length_m) } else { none }
+fn next_mark_m(marks_passed: Size, length_m: Int) -> Int? {
+  passed_m = marks_passed * split_every_m
+  if passed_m < length_m { min(passed_m + split_every_m, length_m) } else { none }
 }
 
 pub fn Sheet.finished_run(self) -> Run {
-  require @next_mark_m() is none
+  require next_mark_m(@splits.size, @length_m) is none
+  claim result.start_ms == @start_ms and is_true_account(result, @track, @length_m)
 
   time_ms = @splits[@splits.size - 1].elapsed_ms
   Run {
