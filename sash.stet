@@ -5,6 +5,7 @@
 import ./race/course { Road, Stretch }
 import ./race/exchange { Cutoff, Exchange }
 import ./race/leg { Entrant, run_leg }
+import ./race/rules { is_fair_leg }
 import ./race/runner { Runner }
 import ./race/standings { Standing, Tally, is_ranking, rank }
 import ./race/timing { Run }
@@ -79,6 +80,13 @@ export fn run_race(legs: [Leg], teams: [Team]) -> List<LegResult> fails Problem 
     every leg in result { is_ranking(leg.standings, teams.size) }
   }
 
+  // What's reported is what the caller's runners did on the caller's road.
+  claim if succeeds {
+    every index, leg in result {
+      is_fair_leg(leg.runs, teams.map(team => team.lineup[index]), legs[index].stretches)
+    }
+  }
+
   claim if succeeds { has_true_times(result) }
   claim if succeeds {
     every leg in result { gains_nothing_by_cutoffs(leg) }
@@ -107,6 +115,7 @@ export fn run_race(legs: [Leg], teams: [Team]) -> List<LegResult> fails Problem 
     })
 
     runs = run_leg(Road(leg.stretches), entrants)
+    prove entrants.map(entrant => entrant.runner) == teams.map(team => team.lineup[index])
     tallies = List.filled_by(teams.size, team => {
       was_cut_off = index > 0 and not exchanges[team].is_sash_passed
       tallies[team].after(runs[team], was_cut_off)

@@ -3,6 +3,10 @@
 
 import ./course { Road }
 import ./racer { Racer, is_sheltered_fairly }
+import ./rules {
+  Tracks, has_fair_shelter, is_borne_out_by, is_fair_leg, is_fair_stride, is_fair_track,
+  progress_after, progress_of,
+}
 import ./runner { Runner }
 import ./stride { Stride, tick_ms }
 import ./timing { Run, Sheet, reached_um }
@@ -16,20 +20,39 @@ pub fn run_leg(road: Road, entrants: [Entrant]) -> List<Run> {
     run.start_ms == entrants[team].start_ms and run.time_ms == run.finish_ms - run.start_ms
   }
 
+  claim is_fair_leg(result, entrants.map(entrant => entrant.runner), road.stretches)
+
   var racers = line_up(entrants)
   var sheets = entrants.map(entrant => Sheet(entrant.start_ms, road.length_m))
   while next_tick_end(road, racers) is some(until_ms) {
     invariant sheets.size == racers.size == entrants.size
-    invariant every team, sheet in sheets {
-      sheet.start_ms == entrants[team].start_ms
-        and reached_um(sheet.track) == racers[team].position_um
-    }
+    invariant every team, sheet in sheets { is_in_step(sheet, racers[team], entrants[team], road) }
+    invariant has_fair_shelter(tracks_on(sheets))
 
     record_tick(edit sheets, run_tick(road, edit racers, until_ms))
   }
 
-  sheets.map(sheet => sheet.finished_run())
+  runs = sheets.map(sheet => sheet.finished_run())
+  spec tracks = Tracks { of_team: tracks_on(sheets) }
+  prove is_borne_out_by(
+    tracks.of_team,
+    runs,
+    entrants.map(entrant => entrant.runner),
+    road.stretches,
+  )
+  runs
 }
+
+// The sheet has the entrant's strides so far, and the racer is where those lead.
+spec fn is_in_step(sheet: Sheet, racer: Racer, entrant: Entrant, road: Road) -> Bool {
+  sheet.start_ms == entrant.start_ms
+    and sheet.length_m == road.length_m
+    and racer.runner == entrant.runner
+    and racer.progress() == progress_of(sheet.track, entrant.start_ms, entrant.runner)
+    and is_fair_track(sheet.track, entrant.start_ms, entrant.runner, road.stretches)
+}
+
+spec fn tracks_on(sheets: [Sheet]) -> [List<Stride>] { sheets.map(sheet => sheet.track) }
 
 fn line_up(entrants: [Entrant]) -> List<Racer> {
   List.filled_by(entrants.size, team => Racer(team, entrants[team].runner, entrants[team].start_ms))
@@ -50,6 +73,10 @@ fn record_tick(edit sheets: [Sheet], strides: [Stride]) {
     sheet.start_ms == before.start_ms
       and sheet.length_m == before.length_m
       and (has_moved(team, strides) or sheet.track == before.track)
+  }
+
+  claim if has_fair_shelter(tracks_on(old sheets)) and has_fair_shelter_within(strides) {
+    has_fair_shelter(tracks_on(sheets))
   }
 
   for done, taken in strides {
@@ -74,6 +101,12 @@ spec fn has_one_each(strides: [Stride]) -> Bool {
   }
 }
 
+spec fn has_fair_shelter_within(strides: [Stride]) -> Bool {
+  every taken in strides {
+    is_sheltered_fairly(taken, strides) and taken.sheltered_by != taken.team
+  }
+}
+
 spec fn has_moved(team: Int, strides: [Stride]) -> Bool {
   any taken in strides { taken.team == team }
 }
@@ -94,13 +127,11 @@ fn run_tick(road: Road, edit racers: [Racer], until_ms: Int) -> List<Stride> {
 
   // Each stride is the real movement of its team's runner, and shelter comes only from another.
   claim every taken in result {
-    taken.team < racers.size and is_move_of(taken, (old racers)[taken.team], racers[taken.team])
+    taken.team < racers.size
+      and is_move_of(taken, (old racers)[taken.team], racers[taken.team], road)
   }
 
-  claim every taken in result {
-    is_sheltered_fairly(taken, result) and taken.sheltered_by != taken.team
-  }
-
+  claim has_fair_shelter_within(result)
   claim has_one_each(result)
   claim every team, racer in racers { has_moved(team, result) or racer == (old racers)[team] }
 
@@ -120,12 +151,10 @@ fn run_tick(road: Road, edit racers: [Racer], until_ms: Int) -> List<Stride> {
   strides
 }
 
-spec fn is_move_of(taken: Stride, before: Racer, after: Racer) -> Bool {
-  motion = taken.motion
-  before.clock_ms == motion.start_ms
-    and before.position_um == motion.from_um
-    and after.clock_ms == motion.start_ms + motion.duration_ms
-    and after.position_um == motion.from_um + motion.speed * motion.duration_ms
+spec fn is_move_of(taken: Stride, before: Racer, after: Racer, road: Road) -> Bool {
+  is_fair_stride(taken, before.progress(), before.runner, road.stretches)
+    and after.progress() == progress_after(taken)
+    and after.runner == before.runner
 }
 
 // Returns the teams that are on the road in this tick, with the leader first. Of runners who are

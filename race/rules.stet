@@ -1,13 +1,70 @@
-// The rules that every stride obeys. Only claims use these. Their numbers are written out, and not
+// The rules that every leg obeys. Only claims use these. Their numbers are written out, and not
 // shared with the code, so that a slip in the code can't change them too.
 
+import ./account { is_true_account }
 import ./course { Stretch, stretch_under, total_m }
 import ./effort { Ground, steady_effort }
 import ./runner { Runner }
+import ./shelter { is_close_ahead }
 import ./stride { Stride }
+import ./timing { Run }
+
+// Each team's track, which is its runner's strides in order.
+pub spec data Tracks { of_team: List<List<Stride>> }
+
+// The runs are a true account of a leg that these runners ran on these stretches, within the rules.
+pub spec fn is_fair_leg(runs: [Run], runners: [Runner], stretches: [Stretch]) -> Bool {
+  any tracks: Tracks { is_borne_out_by(tracks.of_team, runs, runners, stretches) }
+}
+
+pub spec fn is_borne_out_by(
+  tracks: [List<Stride>],
+  runs: [Run],
+  runners: [Runner],
+  stretches: [Stretch],
+) -> Bool {
+  tracks.size == runs.size == runners.size
+    and has_fair_shelter(tracks)
+    and every team, run in runs {
+      is_fair_track(tracks[team], run.start_ms, runners[team], stretches)
+        and is_true_account(run, tracks[team], total_m(stretches))
+    }
+}
+
+// A stride has shelter only from another team's runner, who was close ahead for all of it.
+pub spec fn has_fair_shelter(tracks: [List<Stride>]) -> Bool {
+  every team, track in tracks {
+    every taken in track {
+      if taken.sheltered_by is some(other) {
+        other != team
+          and other < tracks.size
+          and any front in tracks[other] { is_close_ahead(front.motion, taken.motion) }
+      }
+    }
+  }
+}
+
+pub spec fn is_fair_track(
+  track: [Stride],
+  start_ms: Int,
+  runner: Runner,
+  stretches: [Stretch],
+) -> Bool {
+  every at, taken in track {
+    is_fair_stride(taken, progress_of(track[..at], start_ms, runner), runner, stretches)
+  }
+}
 
 // Where a runner has got to, between two strides.
 pub spec data Progress { clock_ms: Int, position_um: Int, reserve_um: Int, has_blown_up: Bool }
+
+// A runner sets off from the start of the leg with a full reserve.
+pub spec fn progress_of(track: [Stride], start_ms: Int, runner: Runner) -> Progress {
+  if track.last() is some(last) { return progress_after(last) }
+
+  reserve_um = runner.reserve_m * 1_000_000
+  Progress { clock_ms: start_ms, position_um: 0, reserve_um, has_blown_up: false }
+}
 
 pub spec fn progress_after(taken: Stride) -> Progress {
   motion = taken.motion
