@@ -53,7 +53,8 @@ Problem is Shown {
 }
 
 // Runs the whole race, and returns a result for each leg. The last one has the final standings.
-export fn run_race(legs: [Leg], teams: [Team]) -> List<LegResult> fails Problem {
+export fn run_race(legs: [Leg], teams: [Team]) -> List<LegResult> fails Problem uses nothing {
+  claim terminates
   claim succeeds
     == (teams.size > 0
       and legs.size > 0

@@ -25,6 +25,7 @@ pub fn run_leg(road: Road, entrants: [Entrant]) -> List<Run> {
   var racers = line_up(entrants)
   var sheets = entrants.map(entrant => Sheet(entrant.start_ms, road.length_m))
   while next_tick_end(road, racers) is some(until_ms) {
+    decreases road_left_um(road, racers)
     invariant sheets.size == racers.size == entrants.size
     invariant every team, sheet in sheets { is_in_step(sheet, racers[team], entrants[team], road) }
     invariant has_fair_shelter(tracks_on(sheets))
@@ -50,6 +51,14 @@ spec fn is_in_step(sheet: Sheet, racer: Racer, entrant: Entrant, road: Road) -> 
     and racer.runner == entrant.runner
     and racer.progress() == progress_of(sheet.track, entrant.start_ms, entrant.runner)
     and is_fair_track(sheet.track, entrant.start_ms, entrant.runner, road.stretches)
+}
+
+spec fn road_left_um(road: Road, racers: [Racer]) -> Int {
+  racers.sum(racer => max(road.length_m * 1_000_000 - racer.position_um, 0))
+}
+
+spec fn is_on_road(racer: Racer, road: Road, until_ms: Int) -> Bool {
+  racer.clock_ms < until_ms and racer.position_um < road.length_m * 1_000_000
 }
 
 spec fn tracks_on(sheets: [Sheet]) -> [List<Stride>] { sheets.map(sheet => sheet.track) }
@@ -114,6 +123,11 @@ spec fn has_moved(team: Int, strides: [Stride]) -> Bool {
 // Ticks end on the race clock's whole seconds, and those with nobody on the road are skipped.
 // Returns none once everyone has finished.
 fn next_tick_end(road: Road, racers: [Racer]) -> Int? {
+  claim match result {
+    some(until_ms) => any racer in racers { is_on_road(racer, road, until_ms) }
+    none => every racer in racers { racer.position_um >= road.length_m * 1_000_000 }
+  }
+
   clocks = racers.filter_map(racer => if racer.has_finished(road) { none } else { racer.clock_ms })
   earliest_ms = try clocks.min()
   (earliest_ms / tick_ms + 1) * tick_ms
@@ -135,10 +149,15 @@ fn run_tick(road: Road, edit racers: [Racer], until_ms: Int) -> List<Stride> {
   claim has_one_each(result)
   claim every team, racer in racers { has_moved(team, result) or racer == (old racers)[team] }
 
+  claim if any racer in old racers { is_on_road(racer, road, until_ms) } {
+    road_left_um(road, racers) < road_left_um(road, old racers)
+  }
+
   var strides = List<Stride>()
   order = road_order(road, racers, until_ms)
   for done, team in order {
     invariant every later in order[done..] { racers[later] == (old racers)[later] }
+    invariant road_left_um(road, racers) + done <= road_left_um(road, old racers)
     invariant strides.size == done and every at, taken in strides { taken.team == order[at] }
     invariant every other, racer in racers {
       has_moved(other, strides) or racer == (old racers)[other]
@@ -167,6 +186,8 @@ fn road_order(road: Road, racers: [Racer], until_ms: Int) -> List<Size> {
   claim every i in 0..result.size {
     every j in 0..i { result[i] != result[j] }
   }
+
+  claim every team, racer in racers { result.has(team) == is_on_road(racer, road, until_ms) }
 
   var teams = List<Size>()
   for team, racer in racers {

@@ -102,6 +102,7 @@ fn next_mark_m(marks_passed: Size, length_m: Int) -> Int? {
 }
 
 pub fn Sheet.finished_run(self) -> Run {
+  proved require reached_um(@track) >= @length_m * 1_000_000
   require next_mark_m(@splits.size, @length_m) is none
   claim result.start_ms == @start_ms and is_true_account(result, @track, @length_m)
 
