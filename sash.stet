@@ -7,7 +7,7 @@ import ./race/exchange { Cutoff, Exchange }
 import ./race/leg { Entrant, run_leg }
 import ./race/rules { is_fair_leg }
 import ./race/runner { Runner }
-import ./race/standings { Standing, Tally, is_ranking, rank }
+import ./race/standings { Standing, Tally, has_ties_in_order, is_ranking, rank }
 import ./race/timing { Run }
 
 pub data Leg {
@@ -62,13 +62,15 @@ export fn run_race(legs: [Leg], teams: [Team]) -> List<LegResult> fails Problem 
       and legs.all(leg => leg.stretches.size > 0)
       and teams.all(team => team.lineup.size == legs.size))
 
+  claim if fails problem { is_true_of(problem, legs, teams) }
+
   claim if succeeds { result.size == legs.size }
   claim if succeeds {
     every leg in result { has_a_run_for_each(leg, teams.size) }
   }
 
   claim if succeeds {
-    every run in result[0].runs { run.start_ms == 0 }
+    result[0].exchanges.is_empty() and every run in result[0].runs { run.start_ms == 0 }
   }
 
   claim if succeeds {
@@ -78,7 +80,11 @@ export fn run_race(legs: [Leg], teams: [Team]) -> List<LegResult> fails Problem 
   }
 
   claim if succeeds {
-    every leg in result { is_ranking(leg.standings, teams.size) }
+    every leg in result {
+      is_ranking(leg.standings, teams.size)
+        and has_ties_in_order(leg.standings)
+        and has_true_road_places(leg)
+    }
   }
 
   // What's reported is what the caller's runners did on the caller's road.
@@ -88,7 +94,7 @@ export fn run_race(legs: [Leg], teams: [Team]) -> List<LegResult> fails Problem 
     }
   }
 
-  claim if succeeds { has_true_times(result) }
+  claim if succeeds { has_true_times(result) and has_true_sashes(result) }
   claim if succeeds {
     every leg in result { gains_nothing_by_cutoffs(leg) }
   }
@@ -99,7 +105,12 @@ export fn run_race(legs: [Leg], teams: [Team]) -> List<LegResult> fails Problem 
   for index, leg in legs {
     invariant results.size == index and tallies.size == teams.size
     invariant every team, tally in tallies { tally.time_ms == sum_of_leg_times(results, team) }
-    invariant has_true_times(results)
+    invariant every team, tally in tallies {
+      tally.has_own_sash == was_never_cut_off(results, team)
+    }
+
+    invariant has_true_times(results) and has_true_sashes(results)
+    invariant every earlier in results { has_true_road_places(earlier) }
     invariant every earlier in results { gains_nothing_by_cutoffs(earlier) }
     invariant if results.last() is some(latest) {
       every team, tally in tallies { tally.time_ms >= latest.runs[team].finish_ms }
@@ -128,6 +139,17 @@ export fn run_race(legs: [Leg], teams: [Team]) -> List<LegResult> fails Problem 
   results
 }
 
+spec fn is_true_of(problem: Problem, legs: [Leg], teams: [Team]) -> Bool {
+  match problem {
+    :no_teams => teams.size == 0
+    :no_legs => legs.size == 0
+    :cutoff_on_first_leg => legs.size > 0 and legs[0].cutoff is not none
+    :leg_without_road(leg) => legs.get(leg)?.stretches.size == 0
+    :wrong_lineup_size(team, runners, needed) =>
+      teams.get(team)?.lineup.size == runners and runners != needed and needed == legs.size
+  }
+}
+
 spec fn has_a_run_for_each(leg: LegResult, team_count: Int) -> Bool {
   leg.runs.size == team_count
     and every run in leg.runs { run.time_ms == run.finish_ms - run.start_ms }
@@ -144,6 +166,27 @@ spec fn has_true_times(results: [LegResult]) -> Bool {
 
 spec fn sum_of_leg_times(results: [LegResult], team: Int) -> Int {
   results.sum(leg => leg.runs.get(team)?.time_ms else 0)
+}
+
+// A team has its own sash until the first exchange at which that wasn't passed.
+spec fn has_true_sashes(results: [LegResult]) -> Bool {
+  every index, leg in results {
+    every standing in leg.standings {
+      standing.has_own_sash == was_never_cut_off(results[..index + 1], standing.team)
+    }
+  }
+}
+
+spec fn was_never_cut_off(results: [LegResult], team: Int) -> Bool {
+  every leg in results { leg.exchanges.get(team)?.is_sash_passed else true }
+}
+
+// On the road, a team is placed behind just those that reached the end of the leg before it.
+spec fn has_true_road_places(leg: LegResult) -> Bool {
+  every standing in leg.standings {
+    leg.runs.get(standing.team) is some(run)
+      and standing.road_place == 1 + leg.runs.count(other => other.finish_ms < run.finish_ms)
+  }
 }
 
 // Being sent off early never gives a team a better time than the race clock showed as it arrived.

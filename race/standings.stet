@@ -39,10 +39,23 @@ pub spec fn is_ranking(standings: [Standing], team_count: Int) -> Bool {
     }
 }
 
+// Teams with equal times are listed in their order of entry.
+pub spec fn has_ties_in_order(standings: [Standing]) -> Bool {
+  every at in 1..standings.size {
+    standings[at - 1].time_ms != standings[at].time_ms
+      or standings[at - 1].team < standings[at].team
+  }
+}
+
 // Takes a tally for each team, and returns the standings with the best first.
 pub fn rank(tallies: [Tally]) -> List<Standing> {
-  claim is_ranking(result, tallies.size)
-  claim every standing in result { standing.time_ms == tallies[standing.team].time_ms }
+  claim is_ranking(result, tallies.size) and has_ties_in_order(result)
+  claim every standing in result {
+    own = tallies[standing.team]
+    standing.time_ms == own.time_ms
+      and standing.has_own_sash == own.has_own_sash
+      and standing.road_place == 1 + tallies.count(other => other.arrived_ms < own.arrived_ms)
+  }
 
   var standings = List.filled_by(tallies.size, team => standing_of(team, tallies))
   standings.sort_by(standing => standing.time_ms)
