@@ -129,8 +129,19 @@ test "in any race, a team's time is its finish plus the head starts that cutoffs
       expect standing.time_ms == run.finish_ms + head_start_ms
       expect standing.has_own_sash == (head_start_ms == 0)
       expect standing.road_place == 1 + leg.runs.count(other => other.finish_ms < run.finish_ms)
+      check_shelter(run, leg.runs)
       check_splits(run, legs[index].stretches.sum(stretch => stretch.length_m))
     }
+  }
+}
+
+// Whoever is named as giving shelter passed the same mark first, and by no more than 3 m takes. At
+// the slowest that anyone can go, that's 20 seconds.
+fn check_shelter(run: Run, runs: [Run]) {
+  for at, split in run.splits {
+    front = runs[split.sheltered_by else continue]
+    lead_ms = run.start_ms + split.elapsed_ms - (front.start_ms + front.splits[at].elapsed_ms)
+    expect 0 < lead_ms <= 20_000
   }
 }
 
@@ -181,6 +192,10 @@ test "the same holds for a full field on long legs, whose splits show every kind
 
   results = run_race(legs, teams)
   check_against_model(legs, teams, results)
+
+  for leg in results {
+    for run in leg.runs { check_shelter(run, leg.runs) }
+  }
 
   splits = results.flat_map(leg => leg.runs.flat_map(run => run.splits))
   expect splits.any(split => split.move is :sheltering and split.sheltered_by is not none)

@@ -117,3 +117,38 @@ spec fn is_struggle(taken: Stride, runner: Runner, ground: Ground) -> Bool {
     and taken.reserve_um == 0
     and taken.motion.speed == ground.speed_for(steady_effort(runner) * 93 / 100)
 }
+
+// Whatever the rules above say, a fair leg never shows a coach a run that took no time, a reserve
+// that's overdrawn or overfull, shelter from anyone but a rival, or a careful runner blowing up.
+pub proof fn fair_legs_are_believable(runs: [Run], runners: [Runner], stretches: [Stretch]) {
+  require is_fair_leg(runs, runners, stretches)
+  claim runs.size == runners.size
+  claim every team, run in runs { is_believable(run, team, runners[team], runs.size) }
+
+  prove every tracks: Tracks {
+    if is_borne_out_by(tracks.of_team, runs, runners, stretches) {
+      every team, run in runs { is_believable(run, team, runners[team], runs.size) }
+    }
+  } by {
+    prove every team, run in runs { is_believable(run, team, runners[team], runs.size) } by {
+      time_goes_forward(tracks.of_team[team], run.start_ms, runners[team], stretches)
+    }
+  }
+}
+
+spec fn is_believable(run: Run, team: Int, runner: Runner, team_count: Int) -> Bool {
+  run.time_ms > 0 and every split in run.splits {
+    0 <= split.reserve_mm <= runner.reserve_m * 1_000
+      and (if split.sheltered_by is some(other) { other != team and other < team_count })
+      and (if split.move is :spent { runner.temperament is :bold })
+  }
+}
+
+proof fn time_goes_forward(track: [Stride], start_ms: Int, runner: Runner, stretches: [Stretch]) {
+  require is_fair_track(track, start_ms, runner, stretches)
+  claim every at in 0..track.size { track[at].motion.start_ms >= start_ms }
+
+  if track.size > 0 {
+    time_goes_forward(track[..track.size - 1], start_ms, runner, stretches)
+  }
+}
