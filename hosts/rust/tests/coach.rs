@@ -56,3 +56,20 @@ fn shows_where_a_runner_blew_up() {
     assert!(first_leg.contains("from     0 m  sheltering"));
     assert!(first_leg.contains("0 m  spent"));
 }
+
+#[test]
+fn shiokaze_is_sent_off_twice_and_crosses_the_line_fifth_but_places_seventh() {
+    let report = coach(&[]).unwrap();
+    assert_eq!(report.matches("Shiokaze is sent off").count(), 2);
+
+    let final_row = report.lines().rfind(|line| line.contains("Shiokaze")).unwrap();
+    let words: Vec<_> = final_row.split_whitespace().collect();
+    assert_eq!(words[..3], ["7", "5", "Shiokaze"]);
+}
+
+/// This is a record of what the library does, and not of what's right. It notices a change to the
+/// tactics that breaks no rule. If that's meant, save the new output of `cargo run` over it.
+#[test]
+fn the_first_race_is_the_one_on_record() {
+    assert_eq!(coach(&[]).unwrap(), include_str!("first_race.txt"));
+}

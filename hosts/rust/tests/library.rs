@@ -48,3 +48,59 @@ fn a_number_out_of_range_is_rejected() {
         assert_eq!(error.kind, stet::ErrorKind::InvalidArgument);
     }
 }
+
+/// Expects both ends of a range to be raced, and the numbers just outside it to be rejected.
+fn check_range(low: i64, high: i64, set: fn(&mut Leg, &mut Runner, i64)) {
+    for value in [low - 1, low, high, high + 1] {
+        let (mut legs, mut team) = ([leg(100, None), leg(100, None)], team(&[200, 200]));
+        set(&mut legs[1], &mut team.lineup[1], value);
+        match run_race(&legs, &[team]) {
+            Ok(_) => assert!((low..=high).contains(&value), "{value} was accepted"),
+            Err(stet::Error::Call(error)) if !(low..=high).contains(&value) => {
+                assert_eq!(error.kind, stet::ErrorKind::InvalidArgument)
+            }
+            Err(error) => panic!("{value}: {error}"),
+        }
+    }
+}
+
+#[test]
+fn every_range_ends_where_it_is_documented_to() {
+    check_range(1, 1_000_000, |leg, _, n| leg.stretches[0].length_m = n);
+    check_range(-300, 300, |leg, _, n| leg.stretches[0].grade_m_per_km = n);
+    check_range(-30_000, 30_000, |leg, _, n| leg.stretches[0].headwind_mm_per_s = n);
+    check_range(0, 1 << 60, |leg, _, n| leg.cutoff = Some(Cutoff::AtMs(n)));
+    check_range(0, 1 << 60, |leg, _, n| leg.cutoff = Some(Cutoff::BehindLeaderMs(n)));
+    check_range(120_000, 1_200_000, |_, runner, n| runner.pace_ms_per_km = n);
+    check_range(0, 10_000, |_, runner, n| runner.reserve_m = n);
+    check_range(50, 150, |_, runner, n| runner.climbing = n);
+    check_range(50, 150, |_, runner, n| runner.descending = n);
+}
+
+#[test]
+fn in_the_readme_example_the_second_team_crosses_the_line_first_and_loses() {
+    let seafront = Stretch { length_m: 10_000, grade_m_per_km: 0, headwind_mm_per_s: 3_000 };
+    let climb = Stretch { length_m: 5_000, grade_m_per_km: 40, headwind_mm_per_s: 0 };
+    let legs = [
+        Leg { stretches: vec![seafront], cutoff: None },
+        Leg { stretches: vec![climb], cutoff: Some(Cutoff::BehindLeaderMs(60_000)) },
+    ];
+    let team = |paces: [i64; 2]| Team {
+        lineup: paces.map(|pace| Runner::with_defaults(pace, 250)).to_vec(),
+    };
+    let results = run_race(&legs, &[team([180_000, 195_000]), team([205_000, 178_000])]).unwrap();
+
+    let second = results[1].standings[1];
+    assert_eq!((second.team, second.place, second.road_place), (1, 2, 1));
+}
+
+#[test]
+fn races_that_run_at_the_same_time_repeat_exactly() {
+    let legs = [leg(5000, None), leg(5000, Some(Cutoff::BehindLeaderMs(10_000)))];
+    let race = |seconds| run_race(&legs, &[team(&[seconds, 190]), team(&[190, 188])]).unwrap();
+    let paces = [186, 189, 192, 195];
+    let together = std::thread::scope(|scope| {
+        paces.map(|seconds| scope.spawn(move || race(seconds))).map(|each| each.join().unwrap())
+    });
+    assert_eq!(together, paces.map(race));
+}
