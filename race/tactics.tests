@@ -77,3 +77,54 @@ test "only a bold runner follows a pack into a second that they can't pay for" {
 
   expect moves == [:dropping_back, :dropping_back, :sheltering]
 }
+
+test "a balanced runner stops overspending when a tenth of the reserve is left" {
+  moves = [251_999, 252_000].map(spent_mm => {
+    var own = at_start(:balanced, 280)
+    own.reserve.pay(own.reserve.steady + spent_mm, 1_000)
+    choose_plan(own, [other_at(1_500_000, 5_150)]).move
+  })
+
+  expect moves == [:sheltering, :dropping_back]
+}
+
+test "a tired bold runner hangs on to a pack that they wouldn't join" {
+  var own = at_start(:bold, 280)
+  own.reserve.pay(own.reserve.steady + 252_000, 1_000)
+  pack = [other_at(1_500_000, 5_300)]
+  expect choose_plan(Situation { ..own, last_move: :sheltering }, pack).move == :sheltering
+  expect choose_plan(own, pack).move == :dropping_back
+}
+
+test "a chase may cost 10%, 30% or 60% of the reserve, by temperament" {
+  // Each metre of this chase costs 1.61 m more than planned, and it ends 3 m behind.
+  widest_gaps_m = Temperament.all.map(temperament => {
+    var gap_m = 3
+    own = at_start(temperament, 140)
+    while choose_plan(own, [other_at((gap_m + 1) * 1_000_000, 5_120)]).move is :chasing {
+      gap_m += 1
+    }
+
+    gap_m
+  })
+
+  expect widest_gaps_m == [11, 29, 55]
+}
+
+test "a chase has to end before the kick" {
+  // These would end 432 m and 397 m from the line.
+  own = at_start(:bold, 40, remaining_m: 500)
+  expect [5_000_000, 6_000_000].map(gap_um => choose_plan(own, [other_at(gap_um, 5_150)]).move)
+    == [:chasing, :own_pace]
+}
+
+test "nobody plans more than 115% of their steady effort, alone or in a chase" {
+  // That's 5,989.
+  fresh = at_start(:bold, 10_000)
+  expect choose_plan(fresh, []).speed == fresh.ground.speed_for(5_989)
+
+  // These chases would take 5,968 and 6,028.
+  own = at_start(:bold, 1_200)
+  expect [5_500, 5_550].map(speed => choose_plan(own, [other_at(4_000_000, speed)]).move)
+    == [:chasing, :own_pace]
+}
