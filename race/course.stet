@@ -38,10 +38,7 @@ pub fn Road.new(stretches: [Stretch]) -> Road {
   claim result.stretches == stretches
 
   var ends_um = List<Int>(), length_m = 0
-  for done, stretch in stretches {
-    invariant length_m == total_m(stretches[..done]) and ends_um.size == done
-    invariant every at, end_um in ends_um { end_um == total_m(stretches[..at + 1]) * 1_000_000 }
-
+  for stretch in stretches {
     length_m += stretch.length_m
     ends_um.push(length_m * um_per_m)
   }

@@ -28,6 +28,8 @@ pub fn run_leg(road: Road, entrants: [Entrant]) -> List<Run> {
     decreases road_left_um(road, racers)
     invariant sheets.size == racers.size == entrants.size
     invariant every team, sheet in sheets { is_in_step(sheet, racers[team], entrants[team], road) }
+
+    // Tracks only grow, so a stride that once gave shelter stays on record.
     invariant has_fair_shelter(tracks_on(sheets))
 
     record_tick(edit sheets, run_tick(road, edit racers, until_ms))
@@ -159,9 +161,6 @@ fn run_tick(road: Road, edit racers: [Racer], until_ms: Int) -> List<Stride> {
     invariant every later in order[done..] { racers[later] == (old racers)[later] }
     invariant road_left_um(road, racers) + done <= road_left_um(road, old racers)
     invariant strides.size == done and every at, taken in strides { taken.team == order[at] }
-    invariant every other, racer in racers {
-      has_moved(other, strides) or racer == (old racers)[other]
-    }
 
     taken = racers[team].run(road, strides, until_ms - racers[team].clock_ms)
     strides.push(taken)

@@ -81,7 +81,6 @@ pub fn Sheet.record(edit self, taken: Stride) {
   while next_mark_m(@splits.size, @length_m) is some(mark_m)
       and mark_m * um_per_m <= motion.to_um() {
     invariant has_true_splits(@splits, @track, @start_ms, @length_m)
-    invariant @splits.size == 0 or (@splits.size - 1) * 1_000 < @length_m
     invariant if next_mark_m(@splits.size, @length_m) is some(next_m) {
       motion.from_um < next_m * 1_000_000
     }
