@@ -18,12 +18,13 @@
 - A cutoff behind the leader counts from the first runner to reach that exchange on the road, who may not lead the standings.
 - A cutoff is obeyed as it's given, even if it's before every arrival or before an earlier leg's cutoff.
 - A runner whose teammate was sent off still finishes the leg. The team carries a spare sash from then on.
-- Times are whole milliseconds, rounded up at each mark. A pace is rounded to the nearest millimetre a second.
+- Times are whole milliseconds, rounded up at each mark. A pace is rounded to the nearest millimetre a second. A spell's `from_m` and a split's `reserve_mm` are rounded down.
 - Runners decide once a second, on the race clock's whole seconds. The stretch where a second begins counts for all of it, so one of a few metres may be stepped over.
 - A runner who starts partway through a second has no shelter until the next. One who finishes runs through the line until that second ends, and shelters others until then.
 - Runners on different legs never shelter one another, and the road is wide enough for anyone to pass.
 - Of runners who start level, the one with the faster pace goes in front. If their paces are equal, the team that was entered first does.
 - Teams with equal times are listed in their order of entry.
 - A tailwind can cancel the drag of the air, but doesn't push. A descent steeper than 15% helps less and less.
-- Running below the steady effort restores half of what it saves. A runner who has blown up gets nothing back, and runs at 93% of their steady effort.
+- Running below the steady effort restores half of what it saves. A runner who has blown up loses what little was left, gets nothing back, and runs at 93% of their steady effort.
+- A runner who is kicking takes no notice of a pack. Alone or in a chase, nobody plans more than 115% of their steady effort, however much reserve they have.
 - A split's move is what the runner means to do, and its `sheltered_by` is what they get, so either can show shelter without the other.

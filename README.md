@@ -56,21 +56,31 @@ A race that can't be run, such as one with a lineup of the wrong size, fails wit
 The numbers are plausible, but they aren't fitted to real races.
 
 ## What's proved
-For every race that `run_race` returns:
+A call of `run_race` always ends, and can't use a clock, random numbers or anything else but its arguments. It fails with a `Problem` just when there are no teams or no legs, a leg has no road, the first leg has a cutoff, or a lineup is the wrong size, and the reason that it gives is true.
+
+In every race that it returns:
 - After each leg, a team's time is exactly the sum of its runners' leg times, each of which is the finish less the start. A cutoff start never gives a team a better time than the race clock showed as it arrived.
-- The first runners start at the gun. Every other starts on receiving the sash or at the cutoff, whichever comes first, and the exchanges say which.
-- The standings list each team once, in order of time, and a team is placed behind just those that were faster.
-- It fails with a `Problem` only if there are no teams or no legs, a leg has no road, the first leg has a cutoff, or a lineup is the wrong size. In those cases it always does.
+- The first runners start at the gun. Every other starts on receiving the sash or at the cutoff, whichever comes first, and the exchanges say which. A team has its own sash until its first cutoff start.
+- The standings list each team once, in order of time and then of entry. A team is placed behind just those that were faster, and on the road behind just those that arrived sooner.
+- No run takes zero time. No split shows a reserve below empty or above full, shelter from the runner's own team, or a runner who has blown up and isn't bold.
 
-For every second of running:
-- A runner has shelter only if another team's runner is from 0.5 to 3 m ahead for the whole of that second.
-- A runner pays in full for any effort above their steady one, at the price of open air unless they have shelter. The reserve never goes below empty or above full.
+Each leg's runs are also a true account of a race in strides of up to a second, which your runners ran on your stretches, in the order that you gave:
+- Each runner goes from the start to the line, and every stride begins when and where the last one ended.
+- A stride has shelter only if another team's runner on that leg is from 0.5 to 3 m ahead for the whole of it.
+- A runner starts with a full reserve, and pays exactly for any effort above their steady one. The price is that of the stretch where the stride begins, in open air unless they have shelter. Half of what an easier effort saves comes back, up to full.
+- Only a bold runner blows up. From then on they have no reserve, and run at 93% of their steady effort. A runner who hasn't blown up is kicking in just those strides that begin 400 m or less from the line.
+- There's a split at each kilometre and at the line. It has the first whole millisecond at or past the mark, and the move, shelter and reserve of the stride that passed it. There's a spell for each change of move, and `sheltered_ms` adds up the sheltered strides as far as the line.
 
-**Only tested:** the prices of hills, wind and shelter; that a runner who's close behind does get shelter; the tactics, and that only bold runners blow up; turning the seconds into splits, spells and finish times; `road_place` and `has_own_sash`; that every runner finishes, without a panic; that a race repeats exactly; and the Rust program. The ranges of the inputs are checked on every call, and overflow is guarded against at run time.
+**Where the proofs stop.** They use the code's own prices for a pace, a hill, wind and shelter, so a wrong price would pass them. They say what a runner may do, and not what's wise. The tactics are proved to pick a chase only if a runner whom they're shown is from 3 to 100 m ahead, but that isn't carried through to the results. A call that panics doesn't break any of them.
+
+**Only tested:** those prices; that a runner who's close behind does get shelter, from the nearest; who goes in front, and that strides end on the clock's whole seconds; the rest of the tactics; that no race panics; that a race repeats exactly; and the Rust program. Generated races, with legs of up to five stretches and 6.4 km, are compared with a plain model of the turns and the timing.
+
+**Checked at run time:** the ranges of the inputs, on every call, and overflow and indexes.
 
 ## Where things are
 | Path | What it has |
 |-|-|
 | sash.stet | `run_race`, and the claims about a whole race |
 | race/ | The inputs (course, runner), the physics (effort, shelter, reserve), the decisions (tactics), a leg (stride, racer, leg, timing) and the relay (exchange, standings) |
+| race/rules.stet, race/account.stet | What the proofs mean by a fair leg, and by a true account of it |
 | hosts/rust/ | The coach's program, and the tests in Rust, which test/hosts.sh runs |
