@@ -136,12 +136,12 @@ test "in any race, a team's time is its finish plus the head starts that cutoffs
 }
 
 // Whoever is named as giving shelter passed the same mark first, and by no more than 3 m takes. At
-// the slowest that anyone can go, that's 20 seconds.
+// the slowest that anyone can go, about 0.13 m/s, that's under 24 seconds.
 fn check_shelter(run: Run, runs: [Run]) {
   for at, split in run.splits {
     front = runs[split.sheltered_by else continue]
     lead_ms = run.start_ms + split.elapsed_ms - (front.start_ms + front.splits[at].elapsed_ms)
-    expect 0 < lead_ms <= 20_000
+    expect 0 < lead_ms < 24_000
   }
 }
 
