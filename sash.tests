@@ -228,3 +228,24 @@ test "the order of entry makes no difference between teams whose paces differ" {
   forward = run_race(legs, teams)[2].runs.map(run => run.finish_ms)
   expect run_race(legs, teams.reversed())[2].runs.map(run => run.finish_ms) == forward.reversed()
 }
+
+// Ten kilometres that climb and descend by turns.
+fn rolling(length_m: course.StretchLength, grade: course.Grade) -> Leg {
+  Leg {
+    stretches: List.filled_by(10_000 / length_m, at => Stretch {
+      length_m,
+      grade_m_per_km: if at % 2 == 0 { grade } else { -grade },
+    }),
+  }
+}
+
+fn time_alone_ms(leg: Leg, runner: Runner) -> Int {
+  run_race([leg], [Team { lineup: [runner] }])[0].runs[0].time_ms
+}
+
+test "alone on rolling hills, a runner with a faster pace takes less time" {
+  (leg, pace_ms_per_km) = each((rolling(20, 80), 172_000), (rolling(50, 50), 191_000))
+  faster = Runner { pace_ms_per_km, reserve_m: 250 }
+  slower = Runner { ..faster, pace_ms_per_km: pace_ms_per_km + 1_000 }
+  expect time_alone_ms(leg, faster) < time_alone_ms(leg, slower)
+}
