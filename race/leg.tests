@@ -56,6 +56,27 @@ test "the stretch where a second begins counts for all of it" {
   expect times_ms[0] > 40_000 and times_ms[1] == 40_000
 }
 
+type HillLength = Int where 1 <= it <= 60
+type Hills = List<(HillLength, course.Grade)> where 1 <= it.size <= 4
+
+// The tailwind cancels all drag, so that a metre costs the same at any speed.
+test "however short the hills, a lone runner's time is what every metre of them costs" (
+  hills: Hills,
+  drawn: Runner,
+) {
+  who = Runner { ..drawn, reserve_m: 0, pace_ms_per_km: min(drawn.pace_ms_per_km, 240_000) }
+  laps = List.filled(2_000 / hills.sum(hill => hill.0), hills).flat_map(lap => lap)
+  stretches = (laps + [(20, 0)]).map(((length_m, grade_m_per_km)) => {
+    Stretch { length_m, grade_m_per_km, headwind_mm_per_s: -30_000 }
+  })
+
+  work_um = stretches.sum(stretch => stretch.length_m * Ground(who, stretch).hill_cost)
+  due_ms = work_um / effort.steady_effort(who)
+
+  // Speeds are whole millimetres a second, and these are all above 1,000.
+  expect (run_alone(Road(stretches), who).time_ms - due_ms).abs() <= due_ms / 1_000
+}
+
 test "a lone runner spends the reserve evenly, and kicks with the last of it" {
   run = run_alone(flat(10_000), runner_at(200, 280))
 
@@ -237,6 +258,20 @@ test "a change of slope doesn't by itself shake anyone out of a pack" {
   for run in runs[1..] { expect moves(run) == [:sheltering, :kicking] }
 }
 
+// Averages the effort over the metres that a motion covers. The last stretch goes on past the line.
+fn mean_effort(road: Road, who: Runner, motion: stride.Motion, is_sheltered: Bool) -> Int {
+  var total = 0, begin_um = 0
+  for stretch in road.stretches {
+    end_um = begin_um + stretch.length_m * 1_000_000
+    until_um = if end_um == road.length_um() { motion.to_um() } else { min(motion.to_um(), end_um) }
+    covered_um = max(until_um - max(motion.from_um, begin_um), 0)
+    total += covered_um * Ground(who, stretch).effort_at(motion.speed, is_sheltered)
+    begin_um = end_um
+  }
+
+  total / (motion.to_um() - motion.from_um)
+}
+
 // Steps through a leg, and keeps its own books of where everyone is and what they have left.
 // Returns the moves that it saw.
 fn audit(road: Road, entrants: [Entrant]) -> Set<stride.Move> {
@@ -266,8 +301,8 @@ fn audit(road: Road, entrants: [Entrant]) -> Set<stride.Move> {
       expect taken.sheltered_by == close_ahead.last()
 
       who = entrants[team].runner
-      ground = Ground(who, road.stretch_at(before_um[team]))
-      work = ground.effort_at(taken.motion.speed, not close_ahead.is_empty())
+      expect taken.motion.from_um == before_um[team]
+      work = mean_effort(road, who, taken.motion, not close_ahead.is_empty())
       cost_um = (work - effort.steady_effort(who)) * (until_ms - taken.motion.start_ms)
       expect 0 <= taken.reserve_um <= min(reserves_um[team] - cost_um, who.reserve_m * 1_000_000)
       if taken.move is :spent { expect who.temperament is :bold }
