@@ -19,7 +19,7 @@
 - A cutoff is obeyed as it's given, even if it's before every arrival or before an earlier leg's cutoff.
 - A runner whose teammate was sent off still finishes the leg. The team carries a spare sash from then on.
 - Times are whole milliseconds, rounded up at each mark. A pace is rounded to the nearest millimetre a second. A spell's `from_m` and a split's `reserve_mm` are rounded down.
-- Runners decide once a second, on the race clock's whole seconds. The stretch where a second begins counts for all of it, so one of a few metres may be stepped over.
+- Runners decide once a second, on the race clock's whole seconds. They keep one speed for each second, even where it spans several stretches. The last stretch goes on past the line.
 - A runner who starts partway through a second has no shelter until the next. One who finishes runs through the line until that second ends, and shelters others until then.
 - Runners on different legs never shelter one another, and the road is wide enough for anyone to pass.
 - Of runners who start level, the one with the faster pace goes in front. If their paces are equal, the team that was entered first does.

@@ -67,7 +67,7 @@ In every race that it returns:
 Each leg's runs are also a true account of a race in strides of up to a second, which your runners ran on your stretches, in the order that you gave:
 - Each runner goes from the start to the line, and every stride begins when and where the last one ended.
 - A stride has shelter only if another team's runner on that leg is from 0.5 to 3 m ahead for the whole of it.
-- A runner starts with a full reserve, and pays exactly for any effort above their steady one. The price is that of the stretch where the stride begins, in open air unless they have shelter. Half of what an easier effort saves comes back, up to full.
+- A runner starts with a full reserve, and pays exactly for any effort above their steady one. Every metre has the price of the stretch that it's on, in open air unless they have shelter. Half of what an easier effort saves comes back, up to full.
 - Only a bold runner blows up. From then on they have no reserve, and run at 93% of their steady effort. A runner who hasn't blown up is kicking in just those strides that begin 400 m or less from the line.
 - There's a split at each kilometre and at the line. It has the first whole millisecond at or past the mark, and the move, shelter and reserve of the stride that passed it. There's a spell for each change of move, and `sheltered_ms` adds up the sheltered strides as far as the line.
 
@@ -81,6 +81,6 @@ Each leg's runs are also a true account of a race in strides of up to a second, 
 | Path | What it has |
 |-|-|
 | sash.stet | `run_race`, and the claims about a whole race |
-| race/ | The inputs (course, runner), the physics (effort, shelter, reserve), the decisions (tactics), a leg (stride, racer, leg, timing) and the relay (exchange, standings) |
+| race/ | The inputs (course, runner), the physics (effort, path, shelter, reserve), the decisions (tactics), a leg (stride, racer, leg, timing) and the relay (exchange, standings) |
 | race/rules.stet, race/account.stet | What the proofs mean by a fair leg, and by a true account of it |
 | hosts/rust/ | The coach's program, and the tests in Rust, which test/hosts.sh runs |

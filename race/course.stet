@@ -18,11 +18,16 @@ pub const um_per_m = 1_000_000
 
 pub spec fn total_m(stretches: [Stretch]) -> Int { stretches.sum(stretch => stretch.length_m) }
 
-// The stretch that a runner is on, found by walking from the start. It's none from the line on.
-pub spec fn stretch_under(stretches: [Stretch], position_um: Int) -> Stretch? {
-  first = try stretches.first()
-  beyond_um = position_um - first.length_m * 1_000_000
-  if beyond_um < 0 { first } else { stretch_under(stretches[1..], beyond_um) }
+// The road from a position onward. The position is into_um along the first of these stretches.
+pub data Ahead { stretches: [Stretch], into_um: Int }
+  where stretches.size > 0 and 0 <= into_um < stretches[0].length_m * um_per_m
+
+// This is what's left of the stretches after walking from the start to the position.
+pub spec fn is_ahead_of(ahead: Ahead, stretches: [Stretch], position_um: Int) -> Bool {
+  passed = stretches.size - ahead.stretches.size
+  passed >= 0
+    and ahead.stretches == stretches[passed..]
+    and position_um == total_m(stretches[..passed]) * 1_000_000 + ahead.into_um
 }
 
 // One leg's stretches, laid end to end.
@@ -49,22 +54,10 @@ pub fn Road.new(stretches: [Stretch]) -> Road {
 pub fn Road.length_um(self) -> Int { @length_m * um_per_m }
 
 // The position has to be short of the finish.
-pub fn Road.stretch_at(self, position_um: Int) -> Stretch {
-  claim stretch_under(@stretches, position_um) == result
+pub fn Road.ahead_of(self, position_um: Int) -> Ahead {
+  claim is_ahead_of(result, @stretches, position_um)
 
   at = @ends_um.partition_point(end_um => end_um <= position_um)
-  proof is_found_by_walking(@stretches, at, position_um)
-  @stretches[at]
-}
-
-proof fn is_found_by_walking(stretches: [Stretch], at: Int, position_um: Int) {
-  claim if 0 <= at < stretches.size
-      and (at == 0 or total_m(stretches[..at]) * 1_000_000 <= position_um)
-      and position_um < total_m(stretches[..at + 1]) * 1_000_000 {
-    stretch_under(stretches, position_um) == stretches[at]
-  }
-
-  if 0 < at < stretches.size {
-    is_found_by_walking(stretches[1..], at - 1, position_um - stretches[0].length_m * 1_000_000)
-  }
+  begin_um = @ends_um[at] - @stretches[at].length_m * um_per_m
+  Ahead { stretches: @stretches[at..], into_um: position_um - begin_um }
 }

@@ -6,7 +6,7 @@ import ./runner { Runner }
 // Millimetres a second. No effort that a runner can make comes near either end.
 pub type Speed = Int where 1 <= it <= top_speed
 
-const top_speed = 20_000
+pub const top_speed = 20_000
 
 // The speed that the same work would give on a flat road with no air, in millimetres a second.
 pub type Effort = Int where it >= 0
@@ -15,7 +15,7 @@ pub type Effort = Int where it >= 0
 pub type SteadyEffort = Effort where it >= 800
 
 // Costs are in millionths of what a metre of flat road costs with no air.
-const flat_cost = 1_000_000
+pub const flat_cost = 1_000_000
 
 // An ordinary runner pays 4% more for each 1% of climb, and 1.5% less for each 1% of descent.
 const climb_cost = 4_000
@@ -31,6 +31,7 @@ const sheltered_drag_percent = 40
 // A stretch of road as one runner finds it.
 pub data Ground { hill_cost: HillCost, headwind: course.Wind }
 
+pub type Cost = Int where 600_000 <= it <= 8_000_000
 pub type HillCost = Int where 600_000 <= it <= 3_400_000
 
 pub fn Ground.new(runner: Runner, stretch: Stretch) -> Ground {
@@ -45,28 +46,16 @@ pub fn Ground.new(runner: Runner, stretch: Stretch) -> Ground {
   Ground { hill_cost, headwind: stretch.headwind_mm_per_s }
 }
 
-// A tailwind can cancel the drag, but it doesn't push.
-pub fn Ground.effort_at(self, speed: Speed, is_sheltered: Bool) -> Effort {
+// Returns what a metre costs. A tailwind can cancel the drag, but it doesn't push.
+pub fn Ground.cost_at(self, speed: Speed, is_sheltered: Bool) -> Cost {
   airspeed = max(speed + @headwind, 0)
   open_drag = airspeed * airspeed / drag_divisor
   drag = if is_sheltered { open_drag * sheltered_drag_percent / 100 } else { open_drag }
-  speed * (@hill_cost + drag) / flat_cost
+  @hill_cost + drag
 }
 
-// Returns the fastest speed that the effort pays for, out of shelter.
-pub fn Ground.speed_for(self, effort: Effort) -> Speed {
-  claim terminates
-  claim never panics
-  claim result == 1 or @effort_at(result, false) <= effort
-  claim result == top_speed or @effort_at(result + 1, false) > effort
-
-  var affordable = 1, too_fast = top_speed + 1
-  while too_fast - affordable > 1 {
-    middle = (affordable + too_fast) / 2
-    if @effort_at(middle, false) <= effort { affordable = middle } else { too_fast = middle }
-  }
-
-  affordable
+pub fn Ground.effort_at(self, speed: Speed, is_sheltered: Bool) -> Effort {
+  speed * @cost_at(speed, is_sheltered) / flat_cost
 }
 
 pub fn steady_speed(runner: Runner) -> Speed {

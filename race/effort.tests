@@ -1,9 +1,13 @@
+import ./course { Ahead }
+import ./path { Path }
+
 // This runner's steady speed is 5 m/s.
 const ordinary = Runner { pace_ms_per_km: 200_000, reserve_m: 0 }
 
 fn speed_on(runner: Runner, grade: course.Grade, headwind: course.Wind = 0) -> Speed {
   stretch = Stretch { length_m: 1, grade_m_per_km: grade, headwind_mm_per_s: headwind }
-  Ground(runner, stretch).speed_for(steady_effort(runner))
+  ahead = Ahead { stretches: [stretch], into_um: 0 }
+  Path { runner, ahead, duration_ms: 1_000 }.speed_for(steady_effort(runner))
 }
 
 test "a steady effort on a flat road in still air gives the runner's pace" (runner: Runner) {

@@ -41,19 +41,20 @@ test "each stretch slows or speeds only its own part of the leg" {
     Stretch { length_m: 1_000, grade_m_per_km: -50 },
   ])
 
+  // These are run at 5,000, 4,235 and 5,354 mm/s, which comes to 622.9 seconds.
   seconds = run_alone(road, runner_at(200)).splits.map(split => split.elapsed_ms / 1_000)
-  expect seconds == [200, 436, 623]
+  expect seconds == [200, 436, 622]
 }
 
-test "the stretch where a second begins counts for all of it" {
+test "a stretch that's shorter than a stride is never stepped over" {
   wall = Stretch { length_m: 4, grade_m_per_km: 300 }
   times_ms = [100, 101].map(length_m => {
     road = Road([Stretch { length_m }, wall, Stretch { length_m: 196 - length_m }])
     run_alone(road, runner_at(200)).time_ms
   })
 
-  // Seconds begin at 100 m and 105 m, so the second wall is stepped over.
-  expect times_ms[0] > 40_000 and times_ms[1] == 40_000
+  // The flat takes 39.2 seconds, and the wall just under 1.7, wherever the seconds begin.
+  expect times_ms.map(time_ms => time_ms / 100) == [408, 408]
 }
 
 type HillLength = Int where 1 <= it <= 60

@@ -1,9 +1,10 @@
 // One runner's progress along a leg.
 
 import ./course { Road }
-import ./effort { Ground, Speed }
+import ./effort { Speed }
+import ./path { Path }
 import ./reserve { Reserve }
-import ./rules { Progress, is_fair_stride, progress_after }
+import ./rules { Progress, effort_of, is_fair_stride, is_struggling, progress_after }
 import ./runner { Runner }
 import ./shelter { find_shelter, is_close_ahead }
 import ./stride { Motion, Move, Stride, StrideTime }
@@ -54,7 +55,7 @@ pub spec fn is_sheltered_fairly(own: Stride, others: [Stride]) -> Bool {
   }
 }
 
-// Runs one stride. The ground where it begins counts for all of it.
+// Runs one stride.
 // `ahead` has this tick's strides of the runners in front, with the nearest last.
 pub fn Racer.run(edit self, road: Road, ahead: [Stride], duration_ms: StrideTime) -> Stride {
   proved require @position_um < road.length_m * 1_000_000
@@ -65,18 +66,17 @@ pub fn Racer.run(edit self, road: Road, ahead: [Stride], duration_ms: StrideTime
   claim is_sheltered_fairly(result, ahead)
 
   // The stride is paid for in full, at the price of open air unless it was sheltered.
-  spec terrain = Ground(old @runner, road.stretch_at(old @position_um))
   claim {
-    work = terrain.effort_at(result.motion.speed, result.sheltered_by is not none)
+    work = effort_of(result.motion, result.sheltered_by is not none, @runner, road.stretches)
     @reserve.left_um <= old @reserve.left_um - (work - old @reserve.steady) * duration_ms
   }
 
-  stretch = road.stretch_at(@position_um)
-  ground = Ground(@runner, stretch)
   unchanged = Motion { start_ms: @clock_ms, duration_ms, from_um: @position_um, speed: @last_speed }
+  path = Path(@runner, road, unchanged)
   situation = Situation {
     runner: @runner,
-    ground,
+    road,
+    path,
     reserve: @reserve,
     remaining_um: road.length_um() - @position_um,
     unchanged,
@@ -86,12 +86,22 @@ pub fn Racer.run(edit self, road: Road, ahead: [Stride], duration_ms: StrideTime
   var plan = tactics.choose_plan(situation, ahead)
   if not @reserve.can_pay(situation.effort_at(plan.speed, ahead), duration_ms) {
     @reserve.blow_up()
-    plan = tactics.struggle_on(ground, @reserve)
+    plan = tactics.struggle_on(path, @reserve)
   }
 
   motion = Motion { ..unchanged, speed: plan.speed }
   sheltered_by = find_shelter(motion, ahead)
-  @reserve.pay(ground.effort_at(motion.speed, sheltered_by is not none), duration_ms)
+  prove path.effort(motion.speed, sheltered_by is not none)
+    == effort_of(motion, sheltered_by is not none, @runner, road.stretches)
+  prove if plan.move is :spent { is_struggling(motion, @runner, road.stretches) } by {
+    prove @reserve.steady < 10_000
+    prove motion.speed < 20_000
+    prove path.effort(motion.speed, false) == effort_of(motion, false, @runner, road.stretches)
+    prove path.effort(motion.speed + 1, false)
+      == effort_of(Motion { ..motion, speed: motion.speed + 1 }, false, @runner, road.stretches)
+  }
+
+  @reserve.pay(path.effort_at(motion.speed, sheltered_by is not none), duration_ms)
   @clock_ms += duration_ms
   @position_um = motion.to_um()
   @last_speed = motion.speed
@@ -100,7 +110,7 @@ pub fn Racer.run(edit self, road: Road, ahead: [Stride], duration_ms: StrideTime
     team: @team,
     motion,
     move: plan.move,
-    paced_on: plan.copied_from else stretch,
+    paced_on: plan.copied_from else motion,
     sheltered_by,
     reserve_um: @reserve.left_um,
   }

@@ -2,11 +2,11 @@
 // shared with the code, so that a slip in the code can't change them too.
 
 import ./account { is_true_account }
-import ./course { Stretch, stretch_under, total_m }
-import ./effort { Ground, steady_effort }
+import ./course { Stretch, total_m }
+import ./effort { Ground, Speed, steady_effort }
 import ./runner { Runner }
 import ./shelter { is_close_ahead }
-import ./stride { Stride }
+import ./stride { Motion, Stride }
 import ./timing { Run }
 
 // Each team's track, which is its runner's strides in order.
@@ -88,20 +88,57 @@ pub spec fn is_fair_stride(
     and taken.motion.from_um == before.position_um
     and remaining_um > 0
     and 0 <= taken.reserve_um <= runner.reserve_m * 1_000_000
-    and stretch_under(stretches, before.position_um) is some(stretch)
     and if taken.move is :spent {
-      is_struggle(taken, runner, Ground(runner, stretch))
+      runner.temperament is :bold
+        and taken.reserve_um == 0
+        and is_struggling(taken.motion, runner, stretches)
     } else {
       not before.has_blown_up
-        and is_paid_for(taken, before.reserve_um, runner, Ground(runner, stretch))
+        and is_paid_for(taken, before.reserve_um, runner, stretches)
         and (taken.move is :kicking) == (remaining_um <= 400_000_000)
     }
 }
 
+// The effort that it takes to run this motion.
+pub spec fn effort_of(
+  motion: Motion,
+  is_sheltered: Bool,
+  runner: Runner,
+  stretches: [Stretch],
+) -> Int {
+  distance_um = motion.speed * motion.duration_ms
+  cost_of_covering(distance_um, motion.from_um, stretches, runner, motion.speed, is_sheltered)
+    / (motion.duration_ms * 1_000_000)
+}
+
+// Each micrometre is paid for at the price of the stretch that it's on. The last stretch goes on
+// past the line.
+pub spec fn cost_of_covering(
+  distance_um: Int,
+  from_um: Int,
+  stretches: [Stretch],
+  runner: Runner,
+  speed: Speed,
+  is_sheltered: Bool,
+) -> Int {
+  claim if distance_um >= 0 { result <= distance_um * 8_000_000 }
+  claim if distance_um >= 0 and stretches.size > 0 { result >= distance_um * 600_000 }
+
+  first = stretches.first() else return 0
+  price = Ground(runner, first).cost_at(speed, is_sheltered)
+  length_um = first.length_m * 1_000_000
+  if stretches.size == 1 or from_um + distance_um <= length_um { return distance_um * price }
+
+  here_um = max(length_um - from_um, 0)
+  next_um = from_um + here_um - length_um
+  here_um * price
+    + cost_of_covering(distance_um - here_um, next_um, stretches[1..], runner, speed, is_sheltered)
+}
+
 // Effort above the steady one is paid for in full, at the price of open air unless there was
 // shelter. Half of what an easier effort saves comes back, until the reserve is full.
-spec fn is_paid_for(taken: Stride, before_um: Int, runner: Runner, ground: Ground) -> Bool {
-  work = ground.effort_at(taken.motion.speed, taken.sheltered_by is not none)
+spec fn is_paid_for(taken: Stride, before_um: Int, runner: Runner, stretches: [Stretch]) -> Bool {
+  work = effort_of(taken.motion, taken.sheltered_by is not none, runner, stretches)
   cost_um = (work - steady_effort(runner)) * taken.motion.duration_ms
   taken.reserve_um
     == if cost_um >= 0 {
@@ -111,11 +148,12 @@ spec fn is_paid_for(taken: Stride, before_um: Int, runner: Runner, ground: Groun
     }
 }
 
-// Only a bold runner blows up. They have no reserve, and run at 93% of their steady effort.
-spec fn is_struggle(taken: Stride, runner: Runner, ground: Ground) -> Bool {
-  runner.temperament is :bold
-    and taken.reserve_um == 0
-    and taken.motion.speed == ground.speed_for(steady_effort(runner) * 93 / 100)
+// A runner who has blown up goes as fast as 93% of their steady effort pays for.
+pub spec fn is_struggling(motion: Motion, runner: Runner, stretches: [Stretch]) -> Bool {
+  work = steady_effort(runner) * 93 / 100
+  effort_of(motion, false, runner, stretches) <= work
+    and motion.speed < 20_000
+    and effort_of(Motion { ..motion, speed: motion.speed + 1 }, false, runner, stretches) > work
 }
 
 // Whatever the rules above say, a fair leg never shows a coach a run that took no time, a reserve

@@ -1,11 +1,8 @@
-import ./course { Stretch }
-
 const follower = Motion { start_ms: 0, duration_ms: 1_000, from_um: 0, speed: 5_000 }
 
 fn other_at(team: Size, from_um: Int, speed: Int = 5_000) -> Stride {
   motion = Motion { ..follower, from_um, speed }
-  paced_on = Stretch { length_m: 1_000 }
-  Stride { team, motion, move: :own_pace, paced_on, sheltered_by: none, reserve_um: 0 }
+  Stride { team, motion, move: :own_pace, paced_on: motion, sheltered_by: none, reserve_um: 0 }
 }
 
 test "shelter reaches from half a metre to three metres behind a runner" {

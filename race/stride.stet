@@ -1,6 +1,5 @@
 // The race advances a second at a time. A stride is what one runner does in one of those seconds.
 
-import ./course { Stretch }
 import ./effort { Speed }
 
 pub const tick_ms = 1_000
@@ -41,8 +40,8 @@ pub data Stride {
   team: Size,
   motion: Motion,
   move: Move,
-  // The road that this speed was chosen for. In a pack, that's the road under its leader.
-  paced_on: Stretch,
+  // The motion whose road this speed was chosen for. In a pack, that's its leader's.
+  paced_on: Motion,
   // The team of the runner who kept the wind off this one.
   sheltered_by: Size?,
   // What's left of the reserve after the stride.

@@ -1,8 +1,9 @@
 // How a runner decides what to do in the next second. Nothing here changes the race: a plan is
 // only a wish, and the racer charges for whatever comes of it.
 
-import ./course { Stretch, um_per_m }
-import ./effort { Effort, Ground, Speed }
+import ./course { Road, um_per_m }
+import ./effort { Effort, Speed }
+import ./path { Path }
 import ./reserve { Reserve }
 import ./runner { Runner, Temperament }
 import ./shelter
@@ -11,7 +12,8 @@ import ./stride { Motion, Move, Stride, tick_ms }
 // What a runner knows of their own race.
 pub data Situation {
   runner: Runner,
-  ground: Ground,
+  road: read Road,
+  path: Path,
   reserve: Reserve,
   remaining_um: Int,
   // The next stride, as it would be at the speed of the last one.
@@ -22,13 +24,13 @@ pub data Situation {
 pub data Plan {
   move: Move,
   speed: Speed,
-  // If the speed is another runner's, this is the road that it was chosen for.
-  copied_from: Stretch? = none,
+  // If the speed is another runner's, this is the motion whose road it was chosen for.
+  copied_from: Motion? = none,
 }
 
 // A runner up the road. Their speed is judged on the road that it was chosen for, or else a leader
 // who reached each hill first would seem to have attacked or given up.
-data Target { gap_um: Int, speed: Speed, paced_on: Stretch, effort_to_follow: Effort }
+data Target { gap_um: Int, speed: Speed, paced_on: Motion, effort_to_follow: Effort }
 
 const kick_um = 400 * um_per_m
 
@@ -78,7 +80,7 @@ const spent_percent = 93
 pub fn choose_plan(situation: Situation, ahead: [Stride]) -> Plan {
   claim (result.move is :spent) == situation.reserve.is_spent
   claim if situation.reserve.is_spent {
-    result.speed == situation.ground.speed_for(situation.reserve.steady * 93 / 100)
+    result.speed == situation.path.speed_for(situation.reserve.steady * 93 / 100)
   } else {
     (result.move is :kicking) == (situation.remaining_um <= 400_000_000)
   }
@@ -95,12 +97,12 @@ pub fn choose_plan(situation: Situation, ahead: [Stride]) -> Plan {
     situation.runner.temperament is :bold
       or situation.can_pay(situation.effort_at(result.speed, ahead))
   } else {
-    situation.can_pay(situation.ground.effort_at(result.speed, false))
+    situation.can_pay(situation.path.effort_at(result.speed, false))
   }
 
-  if situation.reserve.is_spent { return struggle_on(situation.ground, situation.reserve) }
+  if situation.reserve.is_spent { return struggle_on(situation.path, situation.reserve) }
 
-  own_speed = situation.ground.speed_for(situation.budget())
+  own_speed = situation.path.speed_for(situation.budget())
   if situation.is_kicking() { return Plan { move: :kicking, speed: own_speed } }
 
   target = situation.worth_following(ahead) else return Plan { move: :own_pace, speed: own_speed }
@@ -116,12 +118,12 @@ pub fn choose_plan(situation: Situation, ahead: [Stride]) -> Plan {
   Plan { move: if is_losing_touch { :dropping_back } else { :own_pace }, speed: own_speed }
 }
 
-pub fn struggle_on(ground: Ground, reserve: Reserve) -> Plan {
+pub fn struggle_on(path: Path, reserve: Reserve) -> Plan {
   // This needs no reserve, so every runner can reach the line.
-  claim ground.effort_at(result.speed, false) <= reserve.steady
-  claim ground.effort_at(result.speed, true) <= reserve.steady
+  claim path.effort_at(result.speed, false) <= reserve.steady
+  claim path.effort_at(result.speed, true) <= reserve.steady
 
-  Plan { move: :spent, speed: ground.speed_for(reserve.steady * spent_percent / 100) }
+  Plan { move: :spent, speed: path.speed_for(reserve.steady * spent_percent / 100) }
 }
 
 // Returns the nearest runner in sight who isn't better passed. Shelter makes up for some slowness:
@@ -132,9 +134,9 @@ fn Situation.worth_following(self, ahead: [Stride]) -> Target? {
     if gap_um > sight_um { break }
 
     speed = other.motion.speed
-    ground = Ground(@runner, other.paced_on)
-    in_the_open = ground.effort_at(speed, false)
-    in_shelter = ground.effort_at(speed, true)
+    path = Path(@runner, @road, other.paced_on)
+    in_the_open = path.effort_at(speed, false)
+    in_shelter = path.effort_at(speed, true)
     if in_the_open + (in_the_open - in_shelter) / 3 >= @budget() {
       return Target { gap_um, speed, paced_on: other.paced_on, effort_to_follow: in_shelter }
     }
@@ -171,7 +173,7 @@ fn Situation.limit_in_pack(self) -> Effort {
 // Returns a plan to bridge to the target, or none if that isn't needed or wouldn't pay.
 fn Situation.chase(self, target: Target) -> Plan? {
   speed = try Speed.of((target.speed * chase_percent).ceil_div(100))
-  work = Ground(@runner, target.paced_on).effort_at(speed, false)
+  work = Path(@runner, @road, target.paced_on).effort_at(speed, false)
   if work <= @budget() or work > @sprint() or not @can_pay(work) { return none }
 
   time_ms = (target.gap_um - shelter.farthest_um).ceil_div(speed - target.speed)
@@ -184,13 +186,13 @@ fn Situation.chase(self, target: Target) -> Plan? {
   if remaining_um <= kick_um or reserve_um < 0 { return none }
   if target.effort_to_follow > @budget_for(reserve_um, remaining_um) { return none }
 
-  Plan { move: :chasing, speed: @ground.speed_for(work) }
+  Plan { move: :chasing, speed: @path.speed_for(work) }
 }
 
 // Returns what the next stride would cost at this speed, in whatever shelter it would have.
 pub fn Situation.effort_at(self, speed: Speed, ahead: [Stride]) -> Effort {
   sheltered_by = shelter.find_shelter(Motion { ..@unchanged, speed }, ahead)
-  @ground.effort_at(speed, sheltered_by is not none)
+  @path.effort_at(speed, sheltered_by is not none)
 }
 
 fn Situation.can_pay(self, work: Effort) -> Bool { @reserve.can_pay(work, @unchanged.duration_ms) }

@@ -1,23 +1,27 @@
 // The numbers here are written out, so that a change to one of the module's constants is noticed.
 
-const level = Stretch { length_m: 10_000 }
+import ./course { Stretch }
+
+const level = Road([Stretch { length_m: 10_000 }])
 
 // Someone whose pace is 5 m/s, and whose steady effort is 5,208.
 fn at_start(temperament: Temperament, reserve_m: Int, remaining_m: Int = 10_000) -> Situation {
   runner = Runner { pace_ms_per_km: 200_000, reserve_m, temperament }
+  unchanged = Motion { start_ms: 0, duration_ms: 1_000, from_um: 0, speed: 5_000 }
   Situation {
     runner,
-    ground: Ground(runner, level),
+    road: level,
+    path: Path(runner, level, unchanged),
     reserve: Reserve(runner),
     remaining_um: remaining_m * 1_000_000,
-    unchanged: Motion { start_ms: 0, duration_ms: 1_000, from_um: 0, speed: 5_000 },
+    unchanged,
     last_move: :own_pace,
   }
 }
 
 fn other_at(from_um: Int, speed: Speed) -> Stride {
   motion = Motion { start_ms: 0, duration_ms: 1_000, from_um, speed }
-  Stride { team: 1, motion, move: :own_pace, paced_on: level, sheltered_by: none, reserve_um: 0 }
+  Stride { team: 1, motion, move: :own_pace, paced_on: motion, sheltered_by: none, reserve_um: 0 }
 }
 
 test "the kick begins just 400 m from the line, in a pack or out of one" {
@@ -44,7 +48,7 @@ test "a runner who has blown up runs at 93% of their steady effort, even in a pa
 
   // 93% of 5,208 is 4,843, and this speed costs just that.
   expect choose_plan(own, [other_at(1_500_000, 4_700)]) == Plan { move: :spent, speed: 4_673 }
-  expect own.ground.effort_at(4_673, false) == 4_843
+  expect own.path.effort_at(4_673, false) == 4_843
 }
 
 test "a patient runner lets go at the planned effort, a balanced one later, and a bold one last" {
@@ -52,7 +56,7 @@ test "a patient runner lets go at the planned effort, a balanced one later, and 
     var speed = 5_200
     own = at_start(temperament, 280)
     while choose_plan(own, [other_at(1_500_000, speed + 1)]).move is :sheltering { speed += 1 }
-    own.ground.effort_at(speed, true)
+    own.path.effort_at(speed, true)
   })
 
   // The plan is 5,208 and 125 from the reserve. The others add 0.8% and 2.5% of the 5,208.
@@ -69,10 +73,11 @@ test "a follower eases off when too close, and speeds up when slipping out of sh
 
 test "only a bold runner follows a pack into a second that they can't pay for" {
   // The leader's speed was chosen on the flat, and this runner is still on the climb before it.
+  road = Road([Stretch { length_m: 1, grade_m_per_km: 50 }, Stretch { length_m: 10_000 }])
   moves = Temperament.all.map(temperament => {
     own = at_start(temperament, 0)
-    ground = Ground(own.runner, Stretch { length_m: 100, grade_m_per_km: 50 })
-    choose_plan(Situation { ..own, ground }, [other_at(1_500_000, 5_000)]).move
+    path = Path(own.runner, road, own.unchanged)
+    choose_plan(Situation { ..own, road, path }, [other_at(1_500_000, 5_000)]).move
   })
 
   expect moves == [:dropping_back, :dropping_back, :sheltering]
@@ -121,7 +126,7 @@ test "a chase has to end before the kick" {
 test "nobody plans more than 115% of their steady effort, alone or in a chase" {
   // That's 5,989.
   fresh = at_start(:bold, 10_000)
-  expect choose_plan(fresh, []).speed == fresh.ground.speed_for(5_989)
+  expect choose_plan(fresh, []).speed == fresh.path.speed_for(5_989)
 
   // These chases would take 5,968 and 6,028.
   own = at_start(:bold, 1_200)

@@ -1,4 +1,3 @@
-import ./course { Stretch }
 import ./effort
 import ./stride { Motion }
 
@@ -8,8 +7,15 @@ fn time_steps(length_m: Int, steps: [(effort.Speed, Move, Size?)]) -> Run {
   for (speed, move, sheltered_by) in steps {
     duration_ms = 1_000 - clock_ms % 1_000
     motion = Motion { start_ms: clock_ms, duration_ms, from_um: position_um, speed }
-    paced_on = Stretch { length_m }
-    sheet.record(Stride { team: 0, motion, move, paced_on, sheltered_by, reserve_um: 7_999 })
+    sheet.record(Stride {
+      team: 0,
+      motion,
+      move,
+      paced_on: motion,
+      sheltered_by,
+      reserve_um: 7_999,
+    })
+
     clock_ms += duration_ms
     position_um += speed * duration_ms
   }
