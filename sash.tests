@@ -249,3 +249,17 @@ test "alone on rolling hills, a runner with a faster pace takes less time" {
   slower = Runner { ..faster, pace_ms_per_km: pace_ms_per_km + 1_000 }
   expect time_alone_ms(leg, faster) < time_alone_ms(leg, slower)
 }
+
+test "on rolling hills, a pack doesn't drain a careful runner, or leave them slower than alone" {
+  temperament = each(runner.Temperament.patient, runner.Temperament.balanced)
+  runners = List.filled_by(30, team => {
+    Runner { pace_ms_per_km: 180_000 + team * 100, reserve_m: 250, temperament }
+  })
+
+  leg = rolling(50, 60)
+  for team, run in run_race([leg], runners.map(who => Team { lineup: [who] }))[0].runs {
+    // Alone, they would have about 50 m left with a kilometre to go.
+    expect run.splits[8].reserve_mm > 10_000
+    expect run.time_ms <= time_alone_ms(leg, runners[team])
+  }
+}
