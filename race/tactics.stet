@@ -92,6 +92,14 @@ pub fn choose_plan(situation: Situation, ahead: [Stride]) -> Plan {
     }
   }
 
+  // But for a nudge to keep the gap, a pack's speed is within the runner's limit on their own road.
+  claim if result.move is :sheltering {
+    any speed: Speed {
+      (result.speed - speed).abs() <= 30
+        and situation.path.effort_at(speed, true) <= most_for_a_pack(situation)
+    }
+  }
+
   // Only a bold runner in a pack plans a stride that they can't pay for.
   claim if result.move is :sheltering {
     situation.runner.temperament is :bold
@@ -116,6 +124,14 @@ pub fn choose_plan(situation: Situation, ahead: [Stride]) -> Plan {
     and target.speed > own_speed
     and target.gap_um <= in_touch_um
   Plan { move: if is_losing_touch { :dropping_back } else { :own_pace }, speed: own_speed }
+}
+
+spec fn most_for_a_pack(situation: Situation) -> Int {
+  match situation.runner.temperament {
+    :patient => situation.budget()
+    :balanced => situation.budget() + situation.reserve.steady * 8 / 1_000
+    :bold => situation.reserve.steady * 115 / 100
+  }
 }
 
 pub fn struggle_on(path: Path, reserve: Reserve) -> Plan {
