@@ -26,5 +26,6 @@
 - Teams with equal times are listed in their order of entry.
 - A tailwind can cancel the drag of the air, but doesn't push. A descent steeper than 15% helps less and less.
 - Running below the steady effort restores half of what it saves. A runner who has blown up loses what little was left, gets nothing back, and runs at 93% of their steady effort.
+- A follower slows for a hill or a headwind on reaching it, and not when the runner in front does. So a pack bunches on a climb, and stretches on a descent.
 - A runner who is kicking takes no notice of a pack. Alone or in a chase, nobody plans more than 115% of their steady effort, however much reserve they have.
 - A split's move is what the runner means to do, and its `sheltered_by` is what they get, so either can show shelter without the other.

@@ -106,12 +106,5 @@ pub fn Racer.run(edit self, road: Road, ahead: [Stride], duration_ms: StrideTime
   @position_um = motion.to_um()
   @last_speed = motion.speed
   @last_move = plan.move
-  Stride {
-    team: @team,
-    motion,
-    move: plan.move,
-    paced_on: plan.copied_from else motion,
-    sheltered_by,
-    reserve_um: @reserve.left_um,
-  }
+  Stride { team: @team, motion, move: plan.move, sheltered_by, reserve_um: @reserve.left_um }
 }

@@ -2,7 +2,7 @@ const follower = Motion { start_ms: 0, duration_ms: 1_000, from_um: 0, speed: 5_
 
 fn other_at(team: Size, from_um: Int, speed: Int = 5_000) -> Stride {
   motion = Motion { ..follower, from_um, speed }
-  Stride { team, motion, move: :own_pace, paced_on: motion, sheltered_by: none, reserve_um: 0 }
+  Stride { team, motion, move: :own_pace, sheltered_by: none, reserve_um: 0 }
 }
 
 test "shelter reaches from half a metre to three metres behind a runner" {

@@ -11,7 +11,7 @@ pub type StrideTime = Int where 1 <= it <= tick_ms
 pub type Move =
   // Running to their own plan, alone or at the front of a pack.
   | own_pace
-  // Matching the speed of a runner just ahead, to stay out of the wind.
+  // Matching the pace of a runner just ahead, to stay out of the wind.
   | sheltering
   // Surging to catch a runner or a pack up the road.
   | chasing
@@ -40,8 +40,6 @@ pub data Stride {
   team: Size,
   motion: Motion,
   move: Move,
-  // The motion whose road this speed was chosen for. In a pack, that's its leader's.
-  paced_on: Motion,
   // The team of the runner who kept the wind off this one.
   sheltered_by: Size?,
   // What's left of the reserve after the stride.

@@ -21,16 +21,11 @@ pub data Situation {
   last_move: Move,
 }
 
-pub data Plan {
-  move: Move,
-  speed: Speed,
-  // If the speed is another runner's, this is the motion whose road it was chosen for.
-  copied_from: Motion? = none,
-}
+pub data Plan { move: Move, speed: Speed }
 
-// A runner up the road. Their speed is judged on the road that it was chosen for, or else a leader
+// A runner up the road. Their speed is judged on the road that they're covering, or else a leader
 // who reached each hill first would seem to have attacked or given up.
-data Target { gap_um: Int, speed: Speed, paced_on: Motion, effort_to_follow: Effort }
+data Target { gap_um: Int, motion: Motion, effort_to_match: Effort, effort_to_follow: Effort }
 
 const kick_um = 400 * um_per_m
 
@@ -121,7 +116,7 @@ pub fn choose_plan(situation: Situation, ahead: [Stride]) -> Plan {
   if situation.chase(target) is some(plan) { return plan }
 
   is_losing_touch = situation.last_move is :sheltering | :dropping_back
-    and target.speed > own_speed
+    and target.motion.speed > own_speed
     and target.gap_um <= in_touch_um
   Plan { move: if is_losing_touch { :dropping_back } else { :own_pace }, speed: own_speed }
 }
@@ -150,11 +145,16 @@ fn Situation.worth_following(self, ahead: [Stride]) -> Target? {
     if gap_um > sight_um { break }
 
     speed = other.motion.speed
-    path = Path(@runner, @road, other.paced_on)
+    path = Path(@runner, @road, other.motion)
     in_the_open = path.effort_at(speed, false)
     in_shelter = path.effort_at(speed, true)
     if in_the_open + (in_the_open - in_shelter) / 3 >= @budget() {
-      return Target { gap_um, speed, paced_on: other.paced_on, effort_to_follow: in_shelter }
+      return Target {
+        gap_um,
+        motion: other.motion,
+        effort_to_match: in_the_open,
+        effort_to_follow: in_shelter,
+      }
     }
   }
 
@@ -163,16 +163,18 @@ fn Situation.worth_following(self, ahead: [Stride]) -> Target? {
 
 // Returns a plan to sit behind the target, or none if that costs too much.
 fn Situation.follow(self, target: Target, ahead: [Stride]) -> Plan? {
-  if target.effort_to_follow > @limit_in_pack() { return none }
+  // A follower slows for a hill on reaching it, and not when the target does.
+  matched = @path.speed_for(target.effort_to_match)
+  if @path.effort_at(matched, true) > @limit_in_pack() { return none }
 
   gap_um = target.gap_um
   change = if gap_um < least_gap_um { -nudge } else if gap_um > most_gap_um { nudge } else { 0 }
-  speed = try Speed.of(target.speed + change)
+  speed = try Speed.of(matched + change)
 
   would_blow_up = not @can_pay(@effort_at(speed, ahead))
   if would_blow_up and @runner.temperament is not :bold { return none }
 
-  Plan { move: :sheltering, speed, copied_from: target.paced_on }
+  Plan { move: :sheltering, speed }
 }
 
 // Returns the hardest effort that the runner will make to stay in a pack.
@@ -188,11 +190,11 @@ fn Situation.limit_in_pack(self) -> Effort {
 
 // Returns a plan to bridge to the target, or none if that isn't needed or wouldn't pay.
 fn Situation.chase(self, target: Target) -> Plan? {
-  speed = try Speed.of((target.speed * chase_percent).ceil_div(100))
-  work = Path(@runner, @road, target.paced_on).effort_at(speed, false)
+  speed = try Speed.of((target.motion.speed * chase_percent).ceil_div(100))
+  work = Path(@runner, @road, target.motion).effort_at(speed, false)
   if work <= @budget() or work > @sprint() or not @can_pay(work) { return none }
 
-  time_ms = (target.gap_um - shelter.farthest_um).ceil_div(speed - target.speed)
+  time_ms = (target.gap_um - shelter.farthest_um).ceil_div(speed - target.motion.speed)
   stake_um = (work - @budget()) * time_ms
   if stake_um * 100 > @reserve.left_um * stake_percent(@runner.temperament) { return none }
 

@@ -21,7 +21,7 @@ fn at_start(temperament: Temperament, reserve_m: Int, remaining_m: Int = 10_000)
 
 fn other_at(from_um: Int, speed: Speed) -> Stride {
   motion = Motion { start_ms: 0, duration_ms: 1_000, from_um, speed }
-  Stride { team: 1, motion, move: :own_pace, paced_on: motion, sheltered_by: none, reserve_um: 0 }
+  Stride { team: 1, motion, move: :own_pace, sheltered_by: none, reserve_um: 0 }
 }
 
 test "the kick begins just 400 m from the line, in a pack or out of one" {
@@ -71,13 +71,21 @@ test "a follower eases off when too close, and speeds up when slipping out of sh
   expect speeds == [5_120, 5_150, 5_150, 5_180]
 }
 
-test "only a bold runner follows a pack into a second that they can't pay for" {
-  // The leader's speed was chosen on the flat, and this runner is still on the climb before it.
+test "a follower changes speed for a hill on reaching it, and not when the leader does" {
+  // The leader is over the top, and this runner has a metre of the climb left.
   road = Road([Stretch { length_m: 1, grade_m_per_km: 50 }, Stretch { length_m: 10_000 }])
+  own = at_start(each(Temperament.all), 0)
+  path = Path(own.runner, road, own.unchanged)
+
+  // That metre costs a fifth more, which loses them nearly 200 mm.
+  expect choose_plan(Situation { ..own, road, path }, [other_at(1_500_000, 5_000)])
+    == Plan { move: :sheltering, speed: 4_822 }
+}
+
+test "only a bold runner follows a pack into a second that they can't pay for" {
+  // They could all afford this pace in shelter, but they're still alongside.
   moves = Temperament.all.map(temperament => {
-    own = at_start(temperament, 0)
-    path = Path(own.runner, road, own.unchanged)
-    choose_plan(Situation { ..own, road, path }, [other_at(1_500_000, 5_000)]).move
+    choose_plan(at_start(temperament, 0), [other_at(100_000, 5_100)]).move
   })
 
   expect moves == [:dropping_back, :dropping_back, :sheltering]

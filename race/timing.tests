@@ -7,15 +7,7 @@ fn time_steps(length_m: Int, steps: [(effort.Speed, Move, Size?)]) -> Run {
   for (speed, move, sheltered_by) in steps {
     duration_ms = 1_000 - clock_ms % 1_000
     motion = Motion { start_ms: clock_ms, duration_ms, from_um: position_um, speed }
-    sheet.record(Stride {
-      team: 0,
-      motion,
-      move,
-      paced_on: motion,
-      sheltered_by,
-      reserve_um: 7_999,
-    })
-
+    sheet.record(Stride { team: 0, motion, move, sheltered_by, reserve_um: 7_999 })
     clock_ms += duration_ms
     position_um += speed * duration_ms
   }
