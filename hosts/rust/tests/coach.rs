@@ -1,6 +1,6 @@
 //! Runs the coach's program.
 
-use std::process::Command;
+use std::{collections::HashMap, process::Command};
 
 /// Returns what the program printed, or else its complaint.
 fn coach(args: &[&str]) -> Result<String, String> {
@@ -72,4 +72,24 @@ fn shiokaze_is_sent_off_twice_and_crosses_the_line_fifth_but_places_seventh() {
 #[test]
 fn the_first_race_is_the_one_on_record() {
     assert_eq!(coach(&[]).unwrap(), include_str!("first_race.txt"));
+}
+
+/// Reads a printed time, such as 1:20:01.2, as milliseconds.
+fn read_ms(time: &str) -> i64 {
+    let seconds = time.split(':').fold(0.0, |sum, part| sum * 60.0 + part.parse::<f64>().unwrap());
+    (seconds * 1000.0).round() as i64
+}
+
+#[test]
+fn each_printed_total_is_the_sum_of_the_printed_leg_times() {
+    let mut sums = HashMap::new();
+    for leg in coach(&[]).unwrap().split_terminator("\n\n") {
+        for row in leg.lines().skip_while(|line| !line.contains("total")).skip(1) {
+            let words: Vec<_> = row.split_whitespace().collect();
+            let sum = sums.entry(words[2].to_owned()).or_insert(0);
+            *sum += read_ms(words[3]);
+            assert_eq!(read_ms(words[4]), *sum, "{row}");
+        }
+    }
+    assert_eq!(sums.len(), 8);
 }
