@@ -83,3 +83,12 @@ fn times_round_up_and_carry() {
     assert_eq!(clock(61_201), "1:01.3");
     assert_eq!(clock(3_599_901), "1:00:00.0");
 }
+
+/// Otherwise sums wouldn't add up, and teams with different places could show the same time.
+#[test]
+fn no_two_times_are_shown_alike() {
+    let mut shown = std::collections::HashSet::new();
+    for ms in (0..130_000).chain(3_590_000..3_670_000) {
+        assert!(shown.insert(clock(ms)), "{ms} ms is shown as an earlier time, {}", clock(ms));
+    }
+}
