@@ -41,21 +41,21 @@ fn describe(what: Move) -> &'static str {
 }
 
 fn print_splits(run: &Run) {
-    println!("     km       time  reserve");
+    println!("     km         time  reserve");
     for split in &run.splits {
         let behind = split.sheltered_by.map(|team| format!(", behind {}", TEAM_NAMES[team]));
         let doing = format!("{}{}", describe(split.r#move), behind.unwrap_or_default());
         let km = split.distance_m as f64 / 1000.0;
         let reserve_m = split.reserve_mm / 1000;
-        println!("  {km:5.1}  {:>9}  {reserve_m:5} m  {doing}", clock(split.elapsed_ms));
+        println!("  {km:5.1}  {:>11}  {reserve_m:5} m  {doing}", clock(split.elapsed_ms));
     }
 }
 
 fn print_standings(leg: &LegResult) {
-    println!("  place  road  team            leg      total");
+    println!("  place  road  team              leg        total");
     for standing in &leg.standings {
         println!(
-            "  {:5}  {:4}  {:8}  {:>9}  {:>9}{}",
+            "  {:5}  {:4}  {:8}  {:>11}  {:>11}{}",
             standing.place,
             standing.road_place,
             TEAM_NAMES[standing.team],
@@ -67,21 +67,20 @@ fn print_standings(leg: &LegResult) {
     println!();
 }
 
-/// Shows a time to the tenth of a second, rounded up as road times are.
+/// Shows a time to the millisecond, which is what the totals and the places go by.
 pub fn clock(ms: i64) -> String {
-    let tenths = (ms + 99) / 100;
-    let (minutes, seconds, tenth) = (tenths / 600, tenths / 10 % 60, tenths % 10);
+    let (minutes, seconds, thousandths) = (ms / 60_000, ms / 1000 % 60, ms % 1000);
     match minutes / 60 {
-        0 => format!("{minutes}:{seconds:02}.{tenth}"),
-        hours => format!("{hours}:{:02}:{seconds:02}.{tenth}", minutes % 60),
+        0 => format!("{minutes}:{seconds:02}.{thousandths:03}"),
+        hours => format!("{hours}:{:02}:{seconds:02}.{thousandths:03}", minutes % 60),
     }
 }
 
 #[test]
-fn times_round_up_and_carry() {
-    assert_eq!(clock(61_200), "1:01.2");
-    assert_eq!(clock(61_201), "1:01.3");
-    assert_eq!(clock(3_599_901), "1:00:00.0");
+fn times_are_padded_and_carry() {
+    assert_eq!(clock(61_020), "1:01.020");
+    assert_eq!(clock(3_599_999), "59:59.999");
+    assert_eq!(clock(3_600_000), "1:00:00.000");
 }
 
 /// Otherwise sums wouldn't add up, and teams with different places could show the same time.

@@ -18,7 +18,7 @@ fn races_the_lineup_that_is_named() {
     let report = coach(&["Hara", "Endo", "Ito", "Fujita", "Aoki"]).unwrap();
     assert!(report.starts_with("Leg 1, City: Hara\n"));
     assert!(report.contains("Leg 5, Home: Aoki\n"));
-    assert!(report.contains("Yamabiko is sent off at 2:25:00.0"));
+    assert!(report.contains("Yamabiko is sent off at 2:25:00.000"));
 }
 
 #[test]
@@ -74,7 +74,7 @@ fn the_first_race_is_the_one_on_record() {
     assert_eq!(coach(&[]).unwrap(), include_str!("first_race.txt"));
 }
 
-/// Reads a printed time, such as 1:20:01.2, as milliseconds.
+/// Reads a printed time, such as 1:20:01.200, as milliseconds.
 fn read_ms(time: &str) -> i64 {
     let seconds = time.split(':').fold(0.0, |sum, part| sum * 60.0 + part.parse::<f64>().unwrap());
     (seconds * 1000.0).round() as i64
