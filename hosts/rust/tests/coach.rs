@@ -1,6 +1,9 @@
 //! Runs the coach's program.
 
-use std::{collections::HashMap, process::Command};
+use std::{
+    collections::HashMap,
+    process::{Command, Stdio},
+};
 
 /// Returns what the program printed, or else its complaint.
 fn coach(args: &[&str]) -> Result<String, String> {
@@ -92,4 +95,40 @@ fn each_printed_total_is_the_sum_of_the_printed_leg_times() {
         }
     }
     assert_eq!(sums.len(), 8);
+}
+
+/// Runs the program with its output sent elsewhere, and returns its exit code and its complaint.
+fn coach_into(sink: impl Into<Stdio>) -> (Option<i32>, String) {
+    let output = Command::new(env!("CARGO_BIN_EXE_coach")).stdout(sink).output().unwrap();
+    (output.status.code(), String::from_utf8(output.stderr).unwrap())
+}
+
+#[test]
+fn stops_quietly_when_the_reader_has_gone() {
+    let (reader, writer) = std::io::pipe().unwrap();
+    drop(reader);
+    assert_eq!(coach_into(writer), (Some(0), String::new()));
+}
+
+#[cfg(target_os = "linux")]
+#[test]
+fn explains_a_full_disk() {
+    let full = std::fs::File::options().write(true).open("/dev/full").unwrap();
+    let (code, complaint) = coach_into(full);
+    assert_eq!(code, Some(1));
+    assert!(complaint.starts_with("coach: No space left"), "{complaint}");
+}
+
+#[cfg(unix)]
+#[test]
+fn explains_a_name_that_is_not_utf8() {
+    use std::{ffi::OsStr, os::unix::ffi::OsStrExt};
+
+    // This is Ito with a circumflex, in Latin-1.
+    let name = OsStr::from_bytes(b"It\xf4");
+    let output = Command::new(env!("CARGO_BIN_EXE_coach")).arg(name).output().unwrap();
+    assert_eq!(
+        String::from_utf8(output.stderr).unwrap(),
+        "coach: It\u{fffd} isn't on the roster, or is named twice\n"
+    );
 }
