@@ -1,32 +1,44 @@
 //! Prints a race from the coach's side.
 
 use crate::meet::{Athlete, LEG_NAMES, TEAM_NAMES};
+use std::io::{self, Write};
 use stet_sash::{LegResult, Move, Run};
 
-pub fn print_race(lineup: &[Athlete], results: &[LegResult]) {
+pub fn print_race(
+    out: &mut impl Write,
+    lineup: &[Athlete],
+    results: &[LegResult],
+) -> io::Result<()> {
     for (index, leg) in results.iter().enumerate() {
-        println!("Leg {}, {}: {}", index + 1, LEG_NAMES[index], lineup[index].name);
-        print_cutoffs(leg);
-        print_spells(&leg.runs[0]);
-        print_splits(&leg.runs[0]);
-        print_standings(leg);
+        writeln!(out, "Leg {}, {}: {}", index + 1, LEG_NAMES[index], lineup[index].name)?;
+        print_cutoffs(out, leg)?;
+        print_spells(out, &leg.runs[0])?;
+        print_splits(out, &leg.runs[0])?;
+        print_standings(out, leg)?;
     }
+    Ok(())
 }
 
-fn print_cutoffs(leg: &LegResult) {
+fn print_cutoffs(out: &mut impl Write, leg: &LegResult) -> io::Result<()> {
     for (team, exchange) in TEAM_NAMES.iter().zip(&leg.exchanges) {
         if !exchange.is_sash_passed {
             let (left, late) = (exchange.left_ms, exchange.arrived_ms - exchange.left_ms);
-            println!("  {team} is sent off at {}, {} before the sash", clock(left), clock(late));
+            writeln!(
+                out,
+                "  {team} is sent off at {}, {} before the sash",
+                clock(left),
+                clock(late)
+            )?;
         }
     }
+    Ok(())
 }
 
-fn print_spells(run: &Run) {
+fn print_spells(out: &mut impl Write, run: &Run) -> io::Result<()> {
     for spell in &run.spells {
-        println!("  from {:5} m  {}", spell.from_m, describe(spell.r#move));
+        writeln!(out, "  from {:5} m  {}", spell.from_m, describe(spell.r#move))?;
     }
-    println!("  out of the wind for {}% of the leg", run.sheltered_ms * 100 / run.time_ms);
+    writeln!(out, "  out of the wind for {}% of the leg", run.sheltered_ms * 100 / run.time_ms)
 }
 
 fn describe(what: Move) -> &'static str {
@@ -40,21 +52,23 @@ fn describe(what: Move) -> &'static str {
     }
 }
 
-fn print_splits(run: &Run) {
-    println!("     km         time  reserve");
+fn print_splits(out: &mut impl Write, run: &Run) -> io::Result<()> {
+    writeln!(out, "     km         time  reserve")?;
     for split in &run.splits {
         let behind = split.sheltered_by.map(|team| format!(", behind {}", TEAM_NAMES[team]));
         let doing = format!("{}{}", describe(split.r#move), behind.unwrap_or_default());
         let km = split.distance_m as f64 / 1000.0;
         let reserve_m = split.reserve_mm / 1000;
-        println!("  {km:5.1}  {:>11}  {reserve_m:5} m  {doing}", clock(split.elapsed_ms));
+        writeln!(out, "  {km:5.1}  {:>11}  {reserve_m:5} m  {doing}", clock(split.elapsed_ms))?;
     }
+    Ok(())
 }
 
-fn print_standings(leg: &LegResult) {
-    println!("  place  road  team              leg        total");
+fn print_standings(out: &mut impl Write, leg: &LegResult) -> io::Result<()> {
+    writeln!(out, "  place  road  team              leg        total")?;
     for standing in &leg.standings {
-        println!(
+        writeln!(
+            out,
             "  {:5}  {:4}  {:8}  {:>11}  {:>11}{}",
             standing.place,
             standing.road_place,
@@ -62,9 +76,9 @@ fn print_standings(leg: &LegResult) {
             clock(leg.runs[standing.team].time_ms),
             clock(standing.time_ms),
             if standing.has_own_sash { "" } else { "  spare sash" },
-        );
+        )?;
     }
-    println!();
+    writeln!(out)
 }
 
 /// Shows a time to the millisecond, which is what the totals and the places go by.

@@ -6,20 +6,29 @@ mod meet;
 mod search;
 
 use meet::Athlete;
+use std::io::{self, ErrorKind, Write};
 use std::{error::Error, process::ExitCode};
 
 fn main() -> ExitCode {
-    let args: Vec<String> = std::env::args().skip(1).collect();
+    let args: Vec<String> =
+        std::env::args_os().skip(1).map(|arg| arg.to_string_lossy().into_owned()).collect();
     let outcome = match args.as_slice() {
         [] => show_race(&meet::roster()),
         [flag] if flag == "--best" => show_best(),
         names => pick(names).and_then(|lineup| show_race(&lineup)),
     };
-    if let Err(error) = outcome {
-        eprintln!("coach: {error}");
-        return ExitCode::FAILURE;
+    match outcome {
+        Err(error) if !is_closed_pipe(error.as_ref()) => {
+            eprintln!("coach: {error}");
+            ExitCode::FAILURE
+        }
+        _ => ExitCode::SUCCESS,
     }
-    ExitCode::SUCCESS
+}
+
+/// A reader such as `head` closes the pipe once it has all that it wants.
+fn is_closed_pipe(error: &(dyn Error + 'static)) -> bool {
+    error.downcast_ref::<io::Error>().is_some_and(|error| error.kind() == ErrorKind::BrokenPipe)
 }
 
 fn pick(names: &[String]) -> Result<Vec<Athlete>, Box<dyn Error>> {
@@ -35,17 +44,18 @@ fn pick(names: &[String]) -> Result<Vec<Athlete>, Box<dyn Error>> {
 
 fn show_race(lineup: &[Athlete]) -> Result<(), Box<dyn Error>> {
     let results = stet_sash::run_race(&meet::course(), &meet::field(lineup))?;
-    display::print_race(lineup, &results);
+    display::print_race(&mut io::stdout(), lineup, &results)?;
     Ok(())
 }
 
 fn show_best() -> Result<(), Box<dyn Error>> {
     let trials = search::try_every_lineup(&meet::roster())?;
-    println!("The best of {} lineups:", trials.len());
+    let mut out = io::stdout();
+    writeln!(out, "The best of {} lineups:", trials.len())?;
     for trial in trials.iter().take(5) {
         let names: Vec<_> = trial.lineup.iter().map(|athlete| athlete.name).collect();
         let time = display::clock(trial.standing.time_ms);
-        println!("  place {}  {time}  {}", trial.standing.place, names.join(" "));
+        writeln!(out, "  place {}  {time}  {}", trial.standing.place, names.join(" "))?;
     }
     Ok(())
 }
