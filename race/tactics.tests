@@ -141,3 +141,27 @@ test "nobody plans more than 115% of their steady effort, alone or in a chase" {
   expect [5_500, 5_550].map(speed => choose_plan(own, [other_at(4_000_000, speed)]).move)
     == [:chasing, :own_pace]
 }
+
+test "a runner who has let a pack go is dropping back until it's 20 m away" {
+  own = Situation { ..at_start(:balanced, 0), last_move: each(Move.sheltering, Move.dropping_back) }
+  expect [20_000_000, 20_000_001].map(gap_um => choose_plan(own, [other_at(gap_um, 5_500)]).move)
+    == [:dropping_back, :own_pace]
+}
+
+test "a slower runner is worth following if a third of the shelter makes up for it" {
+  // In the open these take 5,167 and 5,168, and shelter saves 122. The plan is 5,208.
+  own = at_start(:balanced, 0)
+  expect [4_964, 4_965].map(speed => choose_plan(own, [other_at(1_500_000, speed)]).move)
+    == [:own_pace, :sheltering]
+}
+
+test "a runner who reaches a climb first is chased just as hard as on the flat" {
+  own = at_start(:bold, 200)
+  road = Road([Stretch { length_m: 10 }, Stretch { length_m: 10_000, grade_m_per_km: 50 }])
+
+  // 5,120 mm/s on the flat is the same effort as 4,342 on this climb.
+  on_the_flat = choose_plan(own, [other_at(12_000_000, 5_120)])
+  on_the_climb = choose_plan(Situation { ..own, road }, [other_at(12_000_000, 4_342)])
+  expect [on_the_flat.move, on_the_climb.move] == [:chasing, :chasing]
+  expect (on_the_flat.speed - on_the_climb.speed).abs() < 10
+}
