@@ -94,11 +94,8 @@ pub fn Racer.run(edit self, road: Road, ahead: [Stride], duration_ms: StrideTime
   prove path.effort(motion.speed, sheltered_by is not none)
     == effort_of(motion, sheltered_by is not none, @runner, road.stretches)
   prove if plan.move is :spent { is_struggling(motion, @runner, road.stretches) } by {
+    // No runner's steady effort comes near the top speed.
     prove @reserve.steady < 10_000
-    prove motion.speed < 20_000
-    prove path.effort(motion.speed, false) == effort_of(motion, false, @runner, road.stretches)
-    prove path.effort(motion.speed + 1, false)
-      == effort_of(Motion { ..motion, speed: motion.speed + 1 }, false, @runner, road.stretches)
   }
 
   @reserve.pay(path.effort_at(motion.speed, sheltered_by is not none), duration_ms)
