@@ -49,7 +49,7 @@ A race that can't be run, such as one with a lineup of the wrong size, fails wit
 
 ## How runners race
 - A runner can hold their pace for ever. Anything harder comes out of the **reserve**, which a lone runner spreads over the leg, keeping a little for a kick in the last 400 m.
-- **Shelter** cuts the drag of the air by 60%. That's worth about 5 seconds a kilometre on a still day, and more in a headwind. A runner sits behind anyone whose pace they can afford, and goes past once it's too slow for them.
+- **Shelter** cuts the drag of the air by 60%. That's worth about 5 seconds a kilometre on a still day, and more in a headwind. A runner goes past anyone who's too slow for them, and sits behind the nearest who isn't, if they can afford the pace.
 - A runner **chases** someone up to 100 m ahead, if they can afford both to get there and to stay.
 - **Temperament** sets the risk. A patient runner drops back as soon as a pack costs more than planned, and a balanced one overspends a little. A bold one hangs on until the reserve is empty, and then **blows up** for the rest of the leg.
 
@@ -71,9 +71,9 @@ Each leg's runs are also a true account of a race in strides of up to a second, 
 - Only a bold runner blows up. From then on they have no reserve, and run at 93% of their steady effort. A runner who hasn't blown up is kicking in just those strides that begin 400 m or less from the line.
 - There's a split at each kilometre and at the line. It has the first whole millisecond at or past the mark, and the move, shelter and reserve of the stride that passed it. There's a spell for each change of move, and `sheltered_ms` adds up the sheltered strides as far as the line.
 
-**Where the proofs stop.** They use the code's own prices for a pace, a hill, wind and shelter, so a wrong price would pass them. They say what a runner may do, and not what's wise. The tactics are proved to pick a chase only if a runner whom they're shown is from 3 to 100 m ahead, but that isn't carried through to the results. A call that panics doesn't break any of them.
+**Where the proofs stop.** They use the code's own prices for a pace, a hill, wind and shelter, so a wrong price would pass them. They say what a runner may do, and not what's wise, so a runner who dawdled would pass them too. Two rules are proved of each decision, but aren't carried through to the results: a chase needs a runner from 3 to 100 m ahead, and a follower picks a speed that their temperament allows in shelter on the road where they are, give or take 3 cm a second. A call that panics doesn't break any of them.
 
-**Only tested:** those prices; that a runner who's close behind does get shelter, from the nearest; who goes in front, and that strides end on the clock's whole seconds; the rest of the tactics; that no race panics; that a race repeats exactly; and the Rust program. Generated races, with legs of up to five stretches and 6.4 km, are compared with a plain model of the turns and the timing.
+**Only tested:** those prices; that a runner who's close behind does get shelter, from the nearest; who goes in front, and that strides end on the clock's whole seconds; that a bold runner blows up no sooner than they must; the rest of the tactics; that no race panics; that a race repeats exactly; and the Rust program. Generated races, with legs of up to five stretches and 6.4 km, are compared with a plain model of the turns and the timing.
 
 **Checked at run time:** the ranges of the inputs, on every call, and overflow and indexes.
 
