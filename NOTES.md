@@ -1,13 +1,8 @@
 # Notes
 
 ## Open questions
-- **Is a cutoff a time on the race clock, or a gap behind the leader?** The spec says "cutoff times", and real ekidens use both, so each exchange can have either.
-- **What if the sash arrives at the very moment of the cutoff?** It counts as passed.
-- **How are equal times ranked?** The teams share a place, and the next place is skipped. Some real races break the tie by the order at the finish, which the results also give.
-- **How close is "close ahead"?** From half a metre to three metres.
-- **Should a cutoff that nobody could meet be refused?** It's obeyed as it's given, even if it's before every arrival or before an earlier leg's cutoff. So seconds given for milliseconds send every team off early, and a later leg can start before an earlier one. The standings stay true.
-- **Should the order of entry matter?** Of runners with equal paces who start level, the first entered goes in front. Among 21 identical runners over 10 km, the times differ by about 3 seconds. The alternative is a draw that the caller supplies.
-- **Should runners stick to a decision?** They decide afresh each second, and look only at the nearest runner who isn't too slow. So a faster runner who comes past can shake someone out of a pack, or tempt a bold one into blowing up, and a leg of short hills can have hundreds of spells.
+- **Should a shortlist refuse a bad spread?** Paper times ignore spreads, but the ticket lists its refusals for both calls. So a shortlist refuses the same squads that a trial does.
+- **Does a shared place meet the target?** It does. A lineup that ties with a rival for first has taken first place that day.
 
 ## Rules that must always hold
 1. A team's time is exactly the sum of its runners' leg times, even after a cutoff start.
@@ -16,8 +11,14 @@
 4. Nobody spends more reserve than they have, or holds more than they started with.
 5. The standings list every team once and go by true time, whatever the order on the road.
 6. Every runner finishes, and the same lineups always give the same race.
+7. In a trial, every lineup meets the same days. Its times and places never depend on which others are tried, or in what order.
+8. Every figure of a trial is true of the races that the coach can replay, by true standings.
+9. No shortlist uses a runner twice in a lineup, breaks the coach's conditions, or leaves out a better lineup.
 
 ## Other rules
+### A race
+- Each exchange's cutoff is either a time on the race clock or a gap behind the leader. A sash that arrives at the very moment of the cutoff counts as passed.
+- A cutoff is obeyed as it's given, even if it's before every arrival or before an earlier leg's cutoff. So a later leg can start before an earlier one.
 - A cutoff behind the leader counts from the first runner to reach that exchange on the road, who may not lead the standings.
 - A runner whose teammate was sent off still finishes the leg. The team carries a spare sash from then on.
 - Times are whole milliseconds, rounded up at each mark. A pace is rounded to the nearest millimetre a second. A spell's `from_m` and a split's `reserve_mm` are rounded down.
@@ -25,9 +26,24 @@
 - A runner who starts partway through a second has no shelter until the next. One who finishes runs through the line until that second ends, and shelters others until then.
 - Runners on different legs never shelter one another, and the road is wide enough for anyone to pass.
 - Of runners who start level, the one with the faster pace goes in front. If their paces are equal, the team that was entered first does.
-- Teams with equal times are listed in their order of entry.
+- Teams with equal times share a place, and the next place is skipped. They're listed in their order of entry.
+- Runners decide afresh each second, and look only at the nearest runner who isn't too slow. So a faster runner who comes past can shake someone out of a pack, or tempt a bold one into blowing up.
 - A tailwind can cancel the drag of the air, but doesn't push. A descent steeper than 15% helps less and less.
 - Running below the steady effort restores half of what it saves. A runner who has blown up loses what little was left, gets nothing back, and runs at 93% of their steady effort.
 - A follower slows for a hill or a headwind on reaching it, and not when the runner in front does. So a pack bunches on a climb, and stretches on a descent.
 - A runner who is kicking takes no notice of a pack. Nobody plans more than 115% of their steady effort, however much reserve they have, so some may be left at the line. A follower who is closing a gap, or isn't yet in shelter, can pay more than planned.
 - A split's move is what the runner means to do, and its `sheltered_by` is what they get, so either can show shelter without the other.
+- A single race ignores spreads, even those that a trial would refuse.
+
+### A shortlist and a trial
+- A squad has up to 20 runners. A lineup gives a squad position for each leg, with no runner twice.
+- A paper time is the sum of the runners' times, each racing their leg alone from the gun, with no cutoffs or spreads.
+- A shortlist has the 1 to 100 lineups with the least paper times, best first, or all that exist. Ties go by squad position on the first leg, then the second, and so on.
+- A runner can be fixed to a leg, or barred from any. A condition may be repeated. If the conditions leave no lineup, the refusal names the first leg that can't be filled along with those before it.
+- A trial races each of 1 to 100 lineups separately, entered first, on each of 1 to 1,000 days. The same lineup may be given twice, and the target place may be lower than last.
+- Each day, every runner's pace moves by a whole number drawn evenly from minus to plus their spread. Each leg has one such draw for the wind, which is added to all of its stretches.
+- A draw depends only on the seed, the day, its own spread and whose it is: a squad position, a rival's position and leg, or a leg. So more days, or another runner at the end of the squad, leave the other draws as they were.
+- A mean time is rounded to the nearest millisecond, halves up.
+- Lineups are ranked by most days on target, then least total time, then the coach's order. A day on which a lineup has the same time as the top one counts as neither faster nor slower.
+- A spread is refused if it's negative or could take a pace or a wind out of its range, even for a runner who is in no lineup.
+- A replay can be of any lineup from the squad, tried or not, on any of the trial's days, which count from 0.
