@@ -1,6 +1,6 @@
 // Runs an ekiden: a road relay whose runners pass a cloth sash.
 //
-// Teams and legs are known by their positions in the caller's lists, counted from 0.
+// Teams, runners and legs are known by their positions in the caller's lists, counted from 0.
 
 import ./race/course { Road, Stretch }
 import ./race/exchange { Cutoff, Exchange }
@@ -9,6 +9,7 @@ import ./race/rules { is_fair_leg }
 import ./race/runner { Runner }
 import ./race/standings { Standing, Tally, has_ties_in_order, is_ranking, rank }
 import ./race/timing { Run }
+import ./selection/shortlist
 
 pub data Leg {
   // The road, in the order that it's run.
@@ -209,12 +210,16 @@ spec fn starts_fairly(leg: LegResult, previous: LegResult, cutoff: Cutoff?) -> B
 
 fn check_entries(legs: [Leg], teams: [Team]) fails Problem {
   if teams.is_empty() { fail :no_teams }
-  if legs.is_empty() { fail :no_legs }
-  if legs[0].cutoff is not none { fail :cutoff_on_first_leg }
-
-  if legs.find_where(leg => leg.stretches.is_empty()) is some(leg) { fail :leg_without_road(leg) }
+  check_course(legs)
 
   if teams.find_where(team => team.lineup.size != legs.size) is some(team) {
     fail :wrong_lineup_size(team, runners: teams[team].lineup.size, legs: legs.size)
   }
+}
+
+pub fn check_course(legs: [Leg]) fails Problem {
+  if legs.is_empty() { fail :no_legs }
+  if legs[0].cutoff is not none { fail :cutoff_on_first_leg }
+
+  if legs.find_where(leg => leg.stretches.is_empty()) is some(leg) { fail :leg_without_road(leg) }
 }

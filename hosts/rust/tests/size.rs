@@ -1,6 +1,7 @@
-//! Runs races of real size, and at the ends of every range.
+//! Runs races and shortlists of real size, and at the ends of every range.
 
-use stet_sash::{run_race, Cutoff, Leg, Runner, Stretch, Team, Temperament};
+use std::time::{Duration, Instant};
+use stet_sash::{run_race, shortlist, Cutoff, Leg, Pick, Runner, Stretch, Team, Temperament};
 
 /// Runs legs of 21 rolling kilometres, and checks the rules of the relay from the results alone.
 fn check_race(team_count: i64, leg_count: i64) {
@@ -65,4 +66,53 @@ fn the_slowest_and_the_fastest_finish_the_longest_stretches() {
 
     assert_eq!(results[0].standings[0].team, 1);
     assert!(results[0].runs.iter().all(|run| run.splits.len() == 2000));
+}
+
+/// Legs of 21 km, no two of which have the same hills.
+fn hilly_course(leg_count: i64) -> Vec<Leg> {
+    let stretch = |leg: i64, km: i64| Stretch {
+        grade_m_per_km: km * 7 % 5 * 12 - 54 + leg * 3,
+        ..Stretch::with_defaults(1000)
+    };
+    let leg = |leg| Leg::with_defaults((0..21).map(|km| stretch(leg, km)).collect());
+    (0..leg_count).map(leg).collect()
+}
+
+fn mixed_squad(size: i64) -> Vec<Runner> {
+    let runner = |at: i64| Runner {
+        climbing: 80 + at * 37 % 60,
+        descending: 80 + at * 23 % 60,
+        ..Runner::with_defaults(175_000 + at * 7919 % 15_000, 200 + at * 10)
+    };
+    (0..size).map(runner).collect()
+}
+
+/// Expects a hundred different lineups in order, within ten seconds.
+fn long_shortlist(legs: &[Leg], squad: &[Runner]) -> Vec<Pick> {
+    let began = Instant::now();
+    let picks = shortlist(legs, squad, 100, &[]).unwrap();
+    assert!(began.elapsed() < Duration::from_secs(10), "it took {:?}", began.elapsed());
+
+    assert_eq!(picks.len(), 100);
+    assert!(picks.is_sorted_by(|a, b| (a.paper_time_ms, &a.lineup) < (b.paper_time_ms, &b.lineup)));
+    picks
+}
+
+#[test]
+fn a_shortlist_of_ten_from_sixteen() {
+    long_shortlist(&hilly_course(10), &mixed_squad(16));
+}
+
+#[test]
+fn a_shortlist_of_twenty_from_twenty() {
+    long_shortlist(&hilly_course(20), &mixed_squad(20));
+}
+
+#[test]
+fn a_shortlist_from_twenty_identical_runners() {
+    let picks = long_shortlist(&hilly_course(10), &[Runner::with_defaults(180_000, 280); 20]);
+
+    // Every lineup ties, and there are eleven runners left for the last leg.
+    assert_eq!(picks[0].lineup, [0, 1, 2, 3, 4, 5, 6, 7, 8, 9]);
+    assert_eq!(picks[99].lineup, [0, 1, 2, 3, 4, 5, 6, 7, 17, 8]);
 }

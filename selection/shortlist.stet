@@ -1,0 +1,73 @@
+// Lists the lineups that are best on paper, where each runner races their leg alone.
+
+import ../race/course { Road }
+import ../race/leg { Entrant, run_leg }
+import ../race/runner { Runner }
+import ../sash { Leg }
+import ./refusal { Refusal, check_course_and_squad, check_lineup_count }
+import ./search { Pick, SquadSize, Times, best_lineups }
+
+// What the coach insists on. A runner is known by their squad position.
+pub type Condition =
+  // This runner has to run this leg.
+  | fixed(runner: Size, leg: Size)
+  // This runner may not run this leg.
+  | barred(runner: Size, leg: Size)
+
+// Returns the `count` lineups with the least paper times, best first, or all that meet the
+// conditions if that's fewer. Ties go by squad position on the first leg, then the second, and so
+// on. The squad can have up to 20 runners, and the count is from 1 to 100.
+export fn shortlist(legs: [Leg], squad: [Runner], count: Int, conditions: [Condition]) -> List<Pick>
+    fails Refusal uses nothing {
+  check_course_and_squad(legs, squad)
+  check_lineup_count(count)
+  check_conditions(conditions, squad.size, legs.size)
+
+  best_lineups(paper_times(legs, squad, conditions), count)
+}
+
+fn paper_times(legs: [Leg], squad: [Runner], conditions: [Condition]) -> Times {
+  by_leg = List.filled_by(legs.size, leg => List<Int?>.filled_by(squad.size, runner => {
+    if may_run(runner, leg, conditions) { time_alone_ms(squad[runner], legs[leg]) } else { none }
+  }))
+
+  Times { runners: squad.size, by_leg }
+}
+
+fn time_alone_ms(runner: Runner, leg: Leg) -> Int {
+  run_leg(Road(leg.stretches), [Entrant { runner, start_ms: 0 }])[0].time_ms
+}
+
+// To fix a runner to a leg is to bar everyone else from it.
+fn may_run(runner: Size, leg: Size, conditions: [Condition]) -> Bool {
+  conditions.all(condition => match condition {
+    :fixed(who, where_to) => where_to != leg or who == runner
+    :barred(who, where_from) => where_from != leg or who != runner
+  })
+}
+
+fn check_conditions(conditions: [Condition], runners: SquadSize, legs: Size) fails Refusal {
+  for at, condition in conditions {
+    match condition {
+      :fixed(runner, leg) | :barred(runner, leg) => {
+        if runner >= runners { fail :unknown_runner_in_condition(condition: at, runner) }
+        if leg >= legs { fail :unknown_leg_in_condition(condition: at, leg) }
+      }
+    }
+  }
+
+  if can_fill(legs, runners, conditions) { return }
+
+  var leg = 0
+  while can_fill(leg + 1, runners, conditions) { leg += 1 }
+  fail :no_possible_lineup(leg)
+}
+
+// Whether the first legs can be filled doesn't depend on anyone's time, so it needs no racing.
+fn can_fill(legs: Size, runners: SquadSize, conditions: [Condition]) -> Bool {
+  by_leg = List.filled_by(legs, leg => List<Int?>.filled_by(runners, runner => {
+    if may_run(runner, leg, conditions) { 0 } else { none }
+  }))
+
+  not best_lineups(Times { runners, by_leg }, 1).is_empty()
+}
