@@ -9,6 +9,7 @@ import ./race/rules { is_fair_leg }
 import ./race/runner { Runner }
 import ./race/standings { Standing, Tally, has_ties_in_order, is_ranking, rank }
 import ./race/timing { Run }
+import ./selection/days
 import ./selection/shortlist
 
 pub data Leg {

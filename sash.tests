@@ -68,6 +68,12 @@ test "runners on different legs never shelter one another" {
   expect results.map(leg => leg.runs[0].sheltered_ms) == [0, 0]
 }
 
+test "a single race ignores spreads, even those that a trial would refuse" {
+  var team = team_of([200])
+  team.lineup[0].form_spread_ms_per_km = each(5_000, -1, Int.max_value())
+  expect run_race([kilometre()], [team]) == run_race([kilometre()], [team_of([200])])
+}
+
 test "a race that can't be run is refused, with the reason" {
   pair = team_of([200, 200])
   expect run_race([kilometre()], []) fails :no_teams

@@ -23,4 +23,6 @@ pub data Runner {
   // 100 is ordinary. A runner with 125 gains a quarter more from a descent.
   descending: Skill = 100,
   temperament: Temperament = :balanced,
+  // In a trial, the most that the pace can be off on a day, either way. A single race ignores it.
+  form_spread_ms_per_km: Int = 0,
 }

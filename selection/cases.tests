@@ -3,7 +3,8 @@
 
 import ../race/course { Stretch }
 import ../race/runner { Runner }
-import ../sash { Leg }
+import ../sash { Leg, Team }
+import ./days { Trial }
 
 pub fn flat(length_m: course.StretchLength) -> Leg { Leg { stretches: [Stretch { length_m }] } }
 
@@ -21,3 +22,17 @@ pub fn trio() -> List<Runner> { runners_of([200, 250, 160]) }
 
 // "AC" has A on the first leg and C on the second.
 pub fn spell(lineup: [Size]) -> Text { lineup.map(runner => "{Char(u8(65 + runner))}").join("") }
+
+// The trio go for first place over three days, against one rival.
+pub fn steady_trial() -> Trial {
+  rival = Team { lineup: runners_of([160, 200]) }
+  Trial { legs: two_legs(), squad: trio(), rivals: [rival], days: 3, seed: 7, target_place: 1 }
+}
+
+// The same over fifty days, with spreads.
+pub fn varied_trial() -> Trial {
+  var trial = Trial { ..steady_trial(), days: 50, wind_spread_mm_per_s: 2_000 }
+  for edit runner in trial.squad { runner.form_spread_ms_per_km = 5_000 }
+  for edit runner in trial.rivals[0].lineup { runner.form_spread_ms_per_km = 5_000 }
+  trial
+}

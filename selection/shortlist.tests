@@ -81,6 +81,15 @@ test "a shortlist refuses a course that a race would" {
   )
 }
 
+test "paper times ignore a good spread, and a bad one is refused" {
+  var squad = trio()
+  squad[2].form_spread_ms_per_km = 40_000
+  expect shortlist(two_legs(), squad, 6, []) == shortlist(two_legs(), trio(), 6, [])
+
+  squad[2].form_spread_ms_per_km = 40_001
+  expect shortlist(two_legs(), squad, 6, []) fails :bad_form_spread(runner: 2, spread: 40_001)
+}
+
 type AnyPosition = Int where 0 <= it <= 3
 type AnyLeg = Int where 0 <= it <= 2
 type AnyCount = Int where 1 <= it <= 25
@@ -94,7 +103,9 @@ test "any shortlist is the start of a list of every lineup, timed by races of on
   count: AnyCount,
 ) {
   legs = roads.map(road => Leg { stretches: road.stretches() })
-  squad = drawn.map(who => who.runner())
+
+  // Nearly any generated spread would be refused.
+  squad = drawn.map(who => Runner { ..who.runner(), form_spread_ms_per_km: 0 })
   times_ms = legs.map(leg => squad.map(runner => {
     run_race([leg], [Team { lineup: [runner] }])[0].standings[0].time_ms
   }))

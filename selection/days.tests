@@ -1,0 +1,111 @@
+import ./cases { runners_of, steady_trial, trio, two_legs, varied_trial }
+
+fn paces(team: Team) -> List<Int> { team.lineup.map(runner => Int(runner.pace_ms_per_km)) }
+
+test "with no spreads, a replay has the course as it was given, and the lineup entered first" {
+  trial = steady_trial()
+  expect replay(trial, [2, 0], 1)
+    == Race { legs: two_legs(), teams: [Team { lineup: runners_of([160, 200]) }] + trial.rivals }
+  expect paces(replay(trial, [1, 2], 1).teams[0]) == [250_000, 160_000]
+}
+
+test "a runner has the same form on any leg of any lineup, and the rival and the winds are the same" {
+  trial = varied_trial()
+  for day in 0..50 {
+    (ac, ca, bc) =
+      (replay(trial, [0, 2], day), replay(trial, [2, 0], day), replay(trial, [1, 2], day))
+    pace = paces(ac.teams[0])[1]
+    expect pace == paces(ca.teams[0])[0] == paces(bc.teams[0])[1] and 155_000 <= pace <= 165_000
+    expect ac.teams[1] == ca.teams[1] == bc.teams[1] and ac.legs == ca.legs == bc.legs
+  }
+}
+
+test "more days or a longer squad leave a day as it was, and another seed doesn't" {
+  trial = varied_trial()
+  for day in 0..50 {
+    race = replay(trial, [0, 2], day)
+    expect replay(Trial { ..trial, days: 200, squad: trial.squad + trio() }, [0, 2], day) == race
+    expect every other in 0..50 { replay(Trial { ..trial, seed: 8 }, [0, 2], other) != race }
+  }
+}
+
+test "a leg's wind changes by the same amount on all of its stretches, and nothing else changes" {
+  var trial = varied_trial()
+  trial.legs[1].stretches.push(Stretch { length_m: 70, grade_m_per_km: 9, headwind_mm_per_s: -500 })
+  leg = replay(trial, [0, 2], each(0..5)).legs[1]
+  wind = leg.stretches[0].headwind_mm_per_s
+  expect wind != 0 and leg.cutoff == trial.legs[1].cutoff
+  expect leg.stretches == [
+    Stretch { length_m: 2_000, headwind_mm_per_s: wind },
+    Stretch { length_m: 70, grade_m_per_km: 9, headwind_mm_per_s: wind - 500 },
+  ]
+}
+
+// Returns a day's eight draws: two runners from each of three teams, and two winds.
+fn draws_on(trial: Trial, day: Int) -> List<Int> {
+  race = replay(trial, [0, 1], day)
+  race.teams.flat_map(team => paces(team).map(pace => pace - 200_000))
+    + race.legs.map(leg => Int(leg.stretches[0].headwind_mm_per_s))
+}
+
+test "draws are even, and independent of one another and of the day before" {
+  pair = List.filled(2, Runner { pace_ms_per_km: 200_000, reserve_m: 0, form_spread_ms_per_km: 1 })
+  rivals = List.filled(2, Team { lineup: pair })
+  trial = Trial { ..steady_trial(), squad: pair, rivals, days: 1_000, wind_spread_mm_per_s: 1 }
+  days = List.filled_by(1_000, day => draws_on(trial, day))
+  expect days.all(draws => draws.all(change => -1 <= change <= 1))
+
+  // The limits are four standard deviations either way.
+  with_next = List.filled_by(999, day => days[day] + days[day + 1])
+  for i in 0..8 {
+    for a in -1..=1 {
+      expect 273 <= days.count(draws => draws[i] == a) <= 393
+      for j in i + 1..16 {
+        for b in -1..=1 {
+          expect 71 <= with_next.count(draws => draws[i] == a and draws[j] == b) <= 151
+        }
+      }
+    }
+  }
+}
+
+test "a replay is refused for a day that the trial doesn't have, or a bad lineup" {
+  trial = steady_trial()
+  expect replay(trial, [0, 2], 2) succeeds
+  expect replay(trial, [0, 2], 3) fails :unknown_day(day: 3, days: 3)
+  expect replay(trial, [0, 2], -1) fails :unknown_day(day: -1, days: 3)
+  expect replay(trial, [0, 0], 0) fails :runner_twice(lineup: 0, leg: 1, runner: 0)
+}
+
+test "a form spread is refused if it's negative, or could take a pace past either end" {
+  (seconds, most) = each((160, 40_000), (1_199, 1_000), (120, 0))
+  spread = each(most + 1, -1, Int.max_value(), Int.min_value())
+  runner = Runner { ..runners_of([seconds])[0], form_spread_ms_per_km: most }
+
+  var trial = steady_trial()
+  trial.squad[1] = runner
+  trial.rivals[0].lineup[1] = runner
+  expect replay(trial, [0, 1], 0) succeeds
+
+  trial.rivals[0].lineup[1].form_spread_ms_per_km = spread
+  expect replay(trial, [0, 2], 0) fails :bad_rival_form_spread(rival: 0, leg: 1, spread: _)
+
+  trial.squad[1].form_spread_ms_per_km = spread
+  expect replay(trial, [0, 2], 0) fails :bad_form_spread(runner: 1, spread: _)
+}
+
+test "a wind spread is refused if it's negative, or could take a wind past either end" {
+  var trial = Trial { ..steady_trial(), wind_spread_mm_per_s: 1_000 }
+  trial.legs[1].stretches.push(Stretch { length_m: 5, headwind_mm_per_s: each(-29_000, 29_000) })
+  expect replay(trial, [0, 2], 0) succeeds
+
+  trial.wind_spread_mm_per_s = 1_001
+  expect replay(trial, [0, 2], 0) fails :wind_spread_too_wide(leg: 1, stretch: 1, spread: 1_001)
+
+  trial.legs[0].stretches[0].headwind_mm_per_s = 1
+  trial.wind_spread_mm_per_s = Int.max_value()
+  expect replay(trial, [0, 2], 0) fails :wind_spread_too_wide(leg: 0, stretch: 0, spread: _)
+
+  trial.wind_spread_mm_per_s = -1
+  expect replay(trial, [0, 2], 0) fails :negative_wind_spread(spread: -1)
+}
