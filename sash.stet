@@ -9,8 +9,10 @@ import ./race/rules { is_fair_leg }
 import ./race/runner { Runner }
 import ./race/standings { Standing, Tally, has_ties_in_order, is_ranking, rank }
 import ./race/timing { Run }
-import ./selection/days
+
+// These bring in the other exports.
 import ./selection/shortlist
+import ./selection/trial
 
 pub data Leg {
   // The road, in the order that it's run.
