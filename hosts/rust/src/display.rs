@@ -1,6 +1,8 @@
-//! Prints a race from the coach's side.
+//! Prints a race or a trial from the coach's side.
 
 use crate::meet::{Athlete, LEG_NAMES, TEAM_NAMES};
+use crate::search::{Candidate, DAYS};
+use std::fmt::Display;
 use std::io::{self, Write};
 use stet_sash::{LegResult, Move, Run};
 
@@ -79,6 +81,38 @@ fn print_standings(out: &mut impl Write, leg: &LegResult) -> io::Result<()> {
         )?;
     }
     writeln!(out)
+}
+
+pub fn print_trial(
+    out: &mut impl Write,
+    roster: &[Athlete],
+    candidates: &[Candidate],
+) -> io::Result<()> {
+    writeln!(
+        out,
+        "The best {} on paper, tried for first place over {DAYS} days:",
+        candidates.len()
+    )?;
+    for (rank, Candidate { paper_time_ms, report }) in (1..).zip(candidates) {
+        let names: Vec<_> = report.lineup.iter().map(|&runner| roster[runner].name).collect();
+        let places = (1..).zip(&report.days_in_place);
+        let exchanges = LEG_NAMES.iter().zip(&report.days_sent_off).skip(1);
+        let (faster, slower) = (report.days_faster_than_top, report.days_slower_than_top);
+
+        writeln!(out, "\n{rank}. {}", names.join(" "))?;
+        writeln!(out, "  paper time           {}", clock(*paper_time_ms))?;
+        writeln!(out, "  mean time            {}", clock(report.mean_time_ms))?;
+        writeln!(out, "  days on target       {}", report.days_on_target)?;
+        writeln!(out, "  days in each place   {}", list_counts(places))?;
+        writeln!(out, "  days sent off early  {}", list_counts(exchanges))?;
+        writeln!(out, "  days with own sash   {}", report.days_with_own_sash)?;
+        writeln!(out, "  days against no. 1   {faster} faster, {slower} slower")?;
+    }
+    Ok(())
+}
+
+fn list_counts<'a>(counts: impl Iterator<Item = (impl Display, &'a i64)>) -> String {
+    counts.map(|(label, days)| format!("{label}: {days}")).collect::<Vec<_>>().join(", ")
 }
 
 /// Shows a time to the millisecond, which is what the totals and the places go by.

@@ -1,19 +1,19 @@
-//! The coach's program. It races the lineup that's named, or else the roster in its own order.
-//! With `--best` it races every lineup, and lists the best.
+//! The coach's program. It races the lineup that's named, or else the roster's first five.
+//! With `--best` it shortlists ten lineups, and tries them over a hundred days.
 
 mod display;
 mod meet;
 mod search;
 
 use meet::Athlete;
-use std::io::{self, ErrorKind, Write};
+use std::io::{self, ErrorKind};
 use std::{error::Error, process::ExitCode};
 
 fn main() -> ExitCode {
     let args: Vec<String> =
         std::env::args_os().skip(1).map(|arg| arg.to_string_lossy().into_owned()).collect();
     let outcome = match args.as_slice() {
-        [] => show_race(&meet::roster()),
+        [] => show_race(&meet::roster()[..meet::LEG_NAMES.len()]),
         [flag] if flag == "--best" => show_best(),
         names => pick(names).and_then(|lineup| show_race(&lineup)),
     };
@@ -49,13 +49,8 @@ fn show_race(lineup: &[Athlete]) -> Result<(), Box<dyn Error>> {
 }
 
 fn show_best() -> Result<(), Box<dyn Error>> {
-    let trials = search::try_every_lineup(&meet::roster())?;
-    let mut out = io::stdout();
-    writeln!(out, "The best of {} lineups:", trials.len())?;
-    for trial in trials.iter().take(5) {
-        let names: Vec<_> = trial.lineup.iter().map(|athlete| athlete.name).collect();
-        let time = display::clock(trial.standing.time_ms);
-        writeln!(out, "  place {}  {time}  {}", trial.standing.place, names.join(" "))?;
-    }
+    let roster = meet::roster();
+    let candidates = search::try_the_shortlist(&roster)?;
+    display::print_trial(&mut io::stdout(), &roster, &candidates)?;
     Ok(())
 }

@@ -14,23 +14,32 @@ pub struct Athlete {
     pub runner: Runner,
 }
 
+/// On a day of a trial, a leg's wind can be off by this much, and a rival's pace by this much.
+pub const WIND_SPREAD_MM_PER_S: i64 = 2000;
+const RIVAL_SPREAD_MS_PER_KM: i64 = 3000;
+
+/// The first five are the usual lineup, and the last three are substitutes.
 pub fn roster() -> Vec<Athlete> {
-    let athlete =
-        |name, seconds_per_km: i64, reserve_m, climbing, descending, temperament| Athlete {
-            name,
-            runner: Runner {
-                climbing,
-                descending,
-                temperament,
-                ..Runner::with_defaults(seconds_per_km * 1000, reserve_m)
-            },
+    // A pace and its spread are in seconds a kilometre.
+    let athlete = |name, pace: i64, spread: i64, reserve_m, climbing, descending, temperament| {
+        let runner = Runner {
+            climbing,
+            descending,
+            temperament,
+            form_spread_ms_per_km: spread * 1000,
+            ..Runner::with_defaults(pace * 1000, reserve_m)
         };
+        Athlete { name, runner }
+    };
     vec![
-        athlete("Aoki", 184, 140, 90, 100, Temperament::Bold),
-        athlete("Endo", 177, 300, 100, 95, Temperament::Balanced),
-        athlete("Fujita", 183, 380, 85, 135, Temperament::Bold),
-        athlete("Hara", 181, 260, 100, 100, Temperament::Balanced),
-        athlete("Ito", 185, 240, 135, 85, Temperament::Patient),
+        athlete("Aoki", 184, 5, 140, 90, 100, Temperament::Bold),
+        athlete("Endo", 177, 2, 300, 100, 95, Temperament::Balanced),
+        athlete("Fujita", 183, 4, 380, 85, 135, Temperament::Bold),
+        athlete("Hara", 181, 3, 260, 100, 100, Temperament::Balanced),
+        athlete("Ito", 185, 2, 240, 135, 85, Temperament::Patient),
+        athlete("Kato", 184, 1, 280, 100, 100, Temperament::Patient),
+        athlete("Mori", 185, 8, 320, 95, 120, Temperament::Bold),
+        athlete("Noda", 187, 3, 260, 125, 95, Temperament::Balanced),
     ]
 }
 
@@ -60,6 +69,11 @@ pub fn course() -> Vec<Leg> {
 
 /// The coach's lineup and its rivals, in the order of `TEAM_NAMES`.
 pub fn field(lineup: &[Athlete]) -> Vec<Team> {
+    let own = Team { lineup: lineup.iter().map(|athlete| athlete.runner).collect() };
+    std::iter::once(own).chain(rivals()).collect()
+}
+
+pub fn rivals() -> Vec<Team> {
     let rival_paces = [
         [178, 176, 181, 182, 183],
         [180, 179, 178, 183, 181],
@@ -69,9 +83,9 @@ pub fn field(lineup: &[Athlete]) -> Vec<Team> {
         [186, 190, 193, 191, 176],
         [191, 195, 190, 194, 188],
     ];
-    let rivals = rival_paces.iter().map(|paces| Team {
-        lineup: paces.map(|pace| Runner::with_defaults(pace * 1000, 280)).to_vec(),
-    });
-    let own = Team { lineup: lineup.iter().map(|athlete| athlete.runner).collect() };
-    std::iter::once(own).chain(rivals).collect()
+    let runner = |pace: i64| Runner {
+        form_spread_ms_per_km: RIVAL_SPREAD_MS_PER_KM,
+        ..Runner::with_defaults(pace * 1000, 280)
+    };
+    rival_paces.map(|paces| Team { lineup: paces.map(runner).to_vec() }).to_vec()
 }

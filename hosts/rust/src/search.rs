@@ -1,36 +1,32 @@
-//! Races every order of the roster against the same rivals.
+//! Shortlists lineups from the roster, and tries them against the rivals over many days.
 
 use crate::meet::{self, Athlete};
-use stet_sash::{run_race, stet, Problem, Standing};
+use stet_sash::{run_trial, shortlist, stet, Refusal, Report, Trial};
 
-pub struct Trial {
-    pub lineup: Vec<Athlete>,
-    pub standing: Standing,
+pub const DAYS: i64 = 100;
+const LINEUPS: i64 = 10;
+const SEED: u64 = 2027;
+
+pub struct Candidate {
+    pub paper_time_ms: i64,
+    pub report: Report,
 }
 
-/// Returns the trials by place, and then by time.
-pub fn try_every_lineup(roster: &[Athlete]) -> Result<Vec<Trial>, stet::Error<Problem>> {
-    let course = meet::course();
-    let mut trials = Vec::new();
-    for lineup in orders(roster) {
-        let results = run_race(&course, &meet::field(&lineup))?;
-        let standings = &results[course.len() - 1].standings;
-        let own = standings.iter().find(|standing| standing.team == 0);
-        trials.push(Trial { lineup, standing: *own.expect("every team is ranked") });
-    }
-    trials.sort_by_key(|trial| (trial.standing.place, trial.standing.time_ms));
-    Ok(trials)
-}
+/// Returns the shortlisted lineups in the order that the trial ranks them.
+pub fn try_the_shortlist(roster: &[Athlete]) -> Result<Vec<Candidate>, stet::Error<Refusal>> {
+    let trial = Trial {
+        legs: meet::course(),
+        squad: roster.iter().map(|athlete| athlete.runner).collect(),
+        rivals: meet::rivals(),
+        days: DAYS,
+        seed: SEED,
+        target_place: 1,
+        wind_spread_mm_per_s: meet::WIND_SPREAD_MM_PER_S,
+    };
+    let picks = shortlist(&trial.legs, &trial.squad, LINEUPS, &[])?;
+    let lineups: Vec<_> = picks.iter().map(|pick| pick.lineup.clone()).collect();
 
-fn orders(athletes: &[Athlete]) -> Vec<Vec<Athlete>> {
-    if athletes.is_empty() {
-        return vec![vec![]];
-    }
-    let mut found = Vec::new();
-    for at in 0..athletes.len() {
-        let mut others = athletes.to_vec();
-        let first = others.remove(at);
-        found.extend(orders(&others).into_iter().map(|rest| [vec![first], rest].concat()));
-    }
-    found
+    let candidate =
+        |report: Report| Candidate { paper_time_ms: picks[report.index].paper_time_ms, report };
+    Ok(run_trial(&trial, &lineups)?.into_iter().map(candidate).collect())
 }

@@ -1,5 +1,9 @@
 //! Runs the coach's program.
 
+#[allow(dead_code)]
+#[path = "../src/meet.rs"]
+mod meet;
+
 use std::{
     collections::HashMap,
     process::{Command, Stdio},
@@ -37,19 +41,50 @@ fn explains_a_bad_lineup() {
 }
 
 #[test]
-fn the_best_lineup_puts_the_climber_on_the_pass() {
+fn a_substitute_can_be_named() {
+    let report = coach(&["Kato", "Mori", "Noda", "Fujita", "Endo"]).unwrap();
+    assert!(report.contains("Leg 3, Pass: Noda\n"));
+}
+
+/// It's one test because `--best` runs a thousand races.
+#[test]
+fn the_best_lineup_puts_the_climber_on_the_pass_and_is_shown_with_its_own_figures() {
     let report = coach(&["--best"]).unwrap();
-    let lines: Vec<_> = report.lines().collect();
-    assert_eq!(lines[0], "The best of 120 lineups:");
+    let blocks: Vec<Vec<_>> = report.split("\n\n").map(|block| block.lines().collect()).collect();
+    assert_eq!(blocks[0], ["The best 10 on paper, tried for first place over 100 days:"]);
+    assert_eq!(blocks.len(), 11);
+    assert_eq!(blocks[1][0].split(' ').nth(3), Some("Ito"));
 
-    let words: Vec<_> = lines[1].split_whitespace().collect();
-    let (time, lineup) = (words[2], &words[3..]);
-    assert_eq!(lineup[2], "Ito");
+    // The trial changes the shortlist's order, and each paper time has to move with its lineup.
+    let roster = meet::roster();
+    let squad: Vec<_> = roster.iter().map(|athlete| athlete.runner).collect();
+    let picks = stet_sash::shortlist(&meet::course(), &squad, 10, &[]).unwrap();
+    let pick_for = |block: &[&str]| {
+        let position = |name| roster.iter().position(|athlete| athlete.name == name).unwrap();
+        let lineup: Vec<_> = block[0].split(' ').skip(1).map(position).collect();
+        picks.iter().find(|pick| pick.lineup == lineup).unwrap()
+    };
+    let last_time = |line: &str| read_ms(line.rsplit(' ').next().unwrap());
+    for block in &blocks[1..] {
+        assert_eq!(last_time(block[1]), pick_for(block).paper_time_ms);
+    }
 
-    // Racing that lineup by name gives the same time.
-    let race = coach(lineup).unwrap();
-    let final_row = race.lines().rfind(|line| line.contains("Kitaura")).unwrap();
-    assert!(final_row.ends_with(time), "{final_row}");
+    // Trying just the first and the third gives the figures that are shown for the third.
+    let trial = stet_sash::Trial {
+        wind_spread_mm_per_s: meet::WIND_SPREAD_MM_PER_S,
+        ..stet_sash::Trial::with_defaults(meet::course(), squad, meet::rivals(), 100, 2027, 1)
+    };
+    let lineups = [1, 3].map(|rank| pick_for(&blocks[rank]).lineup.clone());
+    let third = &stet_sash::run_trial(&trial, &lineups).unwrap()[1];
+    let counts = |line: &str| -> Vec<i64> {
+        line[23..].split([' ', ',']).filter_map(|word| word.parse().ok()).collect()
+    };
+    assert_eq!(last_time(blocks[3][2]), third.mean_time_ms);
+    assert_eq!(counts(blocks[3][3]), [third.days_on_target]);
+    assert_eq!(counts(blocks[3][4]), third.days_in_place);
+    assert_eq!(counts(blocks[3][5]), third.days_sent_off[1..]);
+    assert_eq!(counts(blocks[3][6]), [third.days_with_own_sash]);
+    assert_eq!(counts(blocks[3][7]), [third.days_faster_than_top, third.days_slower_than_top]);
 }
 
 #[test]
