@@ -6,6 +6,7 @@ import ../race/course { Stretch, Wind }
 import ../race/runner { Runner }
 import ../sash { Leg, Team }
 import ./refusal { Refusal, check_course_and_squad, has_good_spread, most_days }
+import ./rules { is_lineup, is_trial }
 
 // What lineups are tried against.
 pub data Trial {
@@ -30,11 +31,74 @@ pub data Race { legs: List<Leg>, teams: List<Team> }
 // Returns the race that a lineup meets on one of the trial's days, which count from 0. The lineup
 // has a squad position for each leg. If it's refused, it's named as the one at index 0.
 export fn replay(trial: Trial, lineup: [Size], day: Int) -> Race fails Refusal uses nothing {
+  claim succeeds
+    == (is_trial(trial)
+      and is_lineup(lineup, trial.legs.size, trial.squad.size)
+      and 0 <= day < trial.days)
+
+  claim if succeeds { result == trial.race_on(day, lineup) }
+  claim if succeeds { is_within_spreads(result, trial, lineup) }
+
   trial.check()
   trial.check_lineup(lineup, 0)
   if not (0 <= day < trial.days) { fail :unknown_day(day, days: trial.days) }
 
   trial.race_on(day, lineup)
+}
+
+// The race has the trial's course, the lineup and then the rivals. Only paces and winds differ.
+spec fn is_within_spreads(race: Race, trial: Trial, lineup: [Size]) -> Bool {
+  race.legs.size == trial.legs.size == lineup.size
+    and race.teams.size == 1 + trial.rivals.size
+    and every team in race.teams { team.lineup.size == lineup.size }
+    and every at, leg in race.legs {
+      is_weather_on(leg, trial.legs[at], trial.wind_spread_mm_per_s)
+    }
+    and every leg, runner in race.teams[0].lineup {
+      trial.squad.get(lineup[leg]) is some(usual) and is_form_of(runner, usual)
+    }
+    and every rival, team in trial.rivals {
+      team.lineup.size == lineup.size
+        and every leg, usual in team.lineup { is_form_of(race.teams[1 + rival].lineup[leg], usual) }
+    }
+}
+
+spec fn is_form_of(runner: Runner, usual: Runner) -> Bool {
+  (runner.pace_ms_per_km - usual.pace_ms_per_km).abs() <= usual.form_spread_ms_per_km
+    and Runner { ..runner, pace_ms_per_km: usual.pace_ms_per_km } == usual
+}
+
+spec fn is_weather_on(leg: Leg, usual: Leg, spread: Int) -> Bool {
+  leg.cutoff == usual.cutoff
+    and leg.stretches.size == usual.stretches.size
+    and every at, stretch in leg.stretches {
+      before = usual.stretches[at]
+      change = stretch.headwind_mm_per_s - before.headwind_mm_per_s
+      change.abs() <= spread
+        and change == leg.stretches[0].headwind_mm_per_s - usual.stretches[0].headwind_mm_per_s
+        and Stretch { ..stretch, headwind_mm_per_s: before.headwind_mm_per_s } == before
+    }
+}
+
+// Any two lineups meet the same winds and rivals on a day, and a runner has the same form in both.
+// That holds even if the trials differ in their number of days or their target.
+pub proof fn lineups_meet_the_same_days(
+  trial: Trial,
+  other: Trial,
+  ours: [Size],
+  theirs: [Size],
+  day: Int,
+) {
+  require other == Trial { ..trial, days: other.days, target_place: other.target_place }
+  claim if replay(trial, ours, day) returns a {
+    if replay(other, theirs, day) returns b {
+      a.legs == b.legs and a.teams[1..] == b.teams[1..] and every i, runner in ours {
+        every j, same in theirs {
+          if runner == same { a.teams[0].lineup[i] == b.teams[0].lineup[j] }
+        }
+      }
+    }
+  }
 }
 
 pub fn Trial.race_on(self, day: Int, lineup: [Size]) -> Race {
@@ -81,11 +145,15 @@ type Subject = squad | rivals | wind
 // Returns a whole number from minus to plus the spread. Every draw has a stream of its own, so that
 // none depends on which others are made.
 fn draw(seed: u64, day: Int, subject: Subject, position: Int, spread: Int) -> Int {
+  claim -spread <= result <= spread
+
   var rng = random.stream(seed, (position * Subject.all.size + Int(subject)) * most_days + day)
   rng.below(2 * spread + 1) - spread
 }
 
 pub fn Trial.check(self) fails Refusal {
+  claim succeeds == is_trial(self)
+
   check_course_and_squad(@legs, @squad)
   if not (1 <= @days <= most_days) { fail :wrong_day_count(days: @days) }
   if @target_place < 1 { fail :target_above_first(target_place: @target_place) }
@@ -122,6 +190,8 @@ fn has_room_for(spread: Int, stretch: Stretch) -> Bool {
 
 // `index` is where the lineup stands in the caller's list.
 pub fn Trial.check_lineup(self, lineup: [Size], index: Size) fails Refusal {
+  claim succeeds == is_lineup(lineup, @legs.size, @squad.size)
+
   if lineup.size != @legs.size {
     fail :wrong_lineup_size(lineup: index, runners: lineup.size, legs: @legs.size)
   }

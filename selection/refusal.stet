@@ -2,6 +2,7 @@
 
 import ../race/runner { Pace, Runner }
 import ../sash { Leg, Problem, check_course }
+import ./rules { is_course_and_squad, stays_in_range }
 import ./search { most_runners }
 
 pub const most_lineups = 100
@@ -76,6 +77,8 @@ fn form_spread_text(spread: Int) -> Text {
 }
 
 pub fn check_course_and_squad(legs: [Leg], squad: [Runner]) fails Refusal {
+  claim succeeds == is_course_and_squad(legs, squad)
+
   check_course(legs) catch problem { fail :bad_course(problem) }
   if squad.size > most_runners { fail :squad_too_large(runners: squad.size) }
   if squad.size < legs.size { fail :squad_too_small(runners: squad.size, legs: legs.size) }
@@ -86,6 +89,9 @@ pub fn check_course_and_squad(legs: [Leg], squad: [Runner]) fails Refusal {
 }
 
 pub fn has_good_spread(runner: Runner) -> Bool {
+  claim never panics
+  claim result == stays_in_range(runner)
+
   (pace, spread) = (runner.pace_ms_per_km, runner.form_spread_ms_per_km)
 
   // A huge spread fails the first of these, so it can't overflow in the second.
