@@ -1,8 +1,9 @@
 // Races lineups over a trial's days, and compares them.
 
 import ../sash { LegResult, run_race }
-import ./days { Trial }
+import ./days { Trial, replay }
 import ./refusal { Refusal, check_lineup_count }
+import ./rules { is_lineup, is_trial }
 
 // How a lineup did on one day, by the true standings.
 pub data Day {
@@ -41,6 +42,32 @@ pub data Report {
 // There can be 1 to 100 lineups, each with a squad position for each leg.
 export fn run_trial(trial: Trial, lineups: [List<Size>]) -> List<Report> fails Refusal
     uses nothing {
+  claim terminates
+  claim succeeds
+    == (is_trial(trial)
+      and 1 <= lineups.size <= 100
+      and every lineup in lineups { is_lineup(lineup, trial.legs.size, trial.squad.size) })
+
+  claim if succeeds { has_a_report_for_each(result, lineups) }
+
+  // Each day is that of the race that the coach can replay, which knows nothing of other lineups.
+  claim if succeeds {
+    every report in result {
+      report.days.size == trial.days and every day, reported in report.days {
+        race = replay(trial, report.lineup, day)
+        is_true_day(reported, run_race(race.legs, race.teams))
+      }
+    }
+  }
+
+  claim if succeeds {
+    every report in result { has_true_figures(report, trial, result[0].days) }
+  }
+
+  claim if succeeds {
+    every at in 1..result.size { ranks_above(result[at - 1], result[at]) }
+  }
+
   trial.check()
   check_lineup_count(lineups.size)
   for index, lineup in lineups { trial.check_lineup(lineup, index) }
@@ -55,7 +82,66 @@ export fn run_trial(trial: Trial, lineups: [List<Size>]) -> List<Report> fails R
   records.map(record => record.report(trial, records[0]))
 }
 
+spec fn has_a_report_for_each(reports: [Report], lineups: [List<Size>]) -> Bool {
+  reports.size == lineups.size
+    and every report in reports {
+      report.index < lineups.size and report.lineup == lineups[report.index]
+    }
+    and every index in 0..lineups.size {
+      any report in reports { report.index == index }
+    }
+}
+
+// The time and the place are those of the first team in the final standings, and a runner was sent
+// off if they started before their teammate had finished.
+spec fn is_true_day(day: Day, results: [LegResult]) -> Bool {
+  results.last() is some(last)
+    and any own in last.standings {
+      own.team == 0 and own.time_ms == day.time_ms and own.place == day.place
+    }
+    and day.was_sent_off.size == results.size
+    and every leg in results { leg.runs.size > 0 }
+    and every leg, was_sent_off in day.was_sent_off {
+      was_sent_off
+        == (leg > 0 and results[leg].runs[0].start_ms < results[leg - 1].runs[0].finish_ms)
+    }
+    and day.has_own_sash == every was_sent_off in day.was_sent_off { not was_sent_off }
+}
+
+spec fn has_true_figures(report: Report, trial: Trial, top_days: [Day]) -> Bool {
+  days = report.days
+  twice_error_ms = 2 * (report.mean_time_ms * days.size - days.sum(day => day.time_ms))
+  -days.size < twice_error_ms <= days.size
+    and report.days_in_place.size == 1 + trial.rivals.size
+    and every at, count in report.days_in_place { count == days.count(day => day.place == at + 1) }
+    and report.days_on_target == days.count(day => day.place <= trial.target_place)
+    and report.days_sent_off.size == trial.legs.size
+    and every leg, count in report.days_sent_off {
+      count == days.count(day => day.was_sent_off.get(leg) == true)
+    }
+    and report.days_with_own_sash == days.count(day => day.has_own_sash)
+    and top_days.size == days.size
+    and report.days_faster_than_top
+      == range_list(0, days.size).count(day => days[day].time_ms < top_days[day].time_ms)
+    and report.days_slower_than_top
+      == range_list(0, days.size).count(day => days[day].time_ms > top_days[day].time_ms)
+}
+
+spec fn ranks_above(a: Report, b: Report) -> Bool {
+  if a.days_on_target != b.days_on_target { return a.days_on_target > b.days_on_target }
+
+  (a_ms, b_ms) = (a.days.sum(day => day.time_ms), b.days.sum(day => day.time_ms))
+  if a_ms != b_ms { a_ms < b_ms } else { a.index < b.index }
+}
+
 fn race_once(trial: Trial, lineup: [Size], day: Int) -> Day {
+  claim {
+    race = trial.race_on(day, lineup)
+    is_true_day(result, run_race(race.legs, race.teams))
+  }
+
+  claim result.was_sent_off.size == trial.legs.size
+
   race = trial.race_on(day, lineup)
   day_of(run_race(race.legs, race.teams) catch _ { panic("the trial has been checked") })
 }
@@ -82,6 +168,10 @@ fn Record.days_on_target(self, trial: Trial) -> Int {
 }
 
 fn Record.report(self, trial: Trial, top: Record) -> Report {
+  proved require @days.size == top.days.size > 0
+  claim result.index == @index and result.lineup == @lineup and result.days == @days
+  claim has_true_figures(result, trial, top.days)
+
   gaps_ms = List.filled_by(@days.size, day => @days[day].time_ms - top.days[day].time_ms)
   Report {
     index: @index,
