@@ -116,8 +116,6 @@ pub fn best_lineups(times: Times, count: Size) -> List<Pick> {
         account_for(longer[..min(count, longer.size)], other[..leg + 1], count, times, rest_ms)
       }
     } by {
-      each_beginning_is_viable(other, leg + 1, times, rest_ms)
-      prove other[..leg + 1][..leg] == other[..leg]
       nothing_better_is_dropped(drafts, longer, other[..leg + 1], leg, count, times, rest_ms)
     }
 
@@ -147,9 +145,6 @@ fn with_next_leg(drafts: [Draft], leg: Size, times: Times, rest_ms: [Int?]) -> L
       any earlier in drafts[..done] { next.lineup[..leg] == earlier.lineup }
     }
 
-    invariant longer.all_distinct(next => next.lineup)
-
-    prove every earlier in drafts[..done] { earlier.lineup != draft.lineup }
     longer.append(draft.with_each_runner(times, rest_ms))
   }
 
@@ -183,7 +178,6 @@ fn Draft.with_each_runner(self, times: Times, rest_ms: [Int?]) -> List<Draft> {
         and next.lineup[@lineup.size] < runner
     }
 
-    invariant drafts.all_distinct(next => next.lineup)
     invariant every earlier in 0..runner {
       if is_viable(@lineup + [earlier], times, rest_ms) {
         any next in drafts { next.lineup == @lineup + [earlier] }
@@ -209,7 +203,6 @@ fn least_times_to_finish(times: Times) -> List<Int?> {
 
   var rest_ms = List<Int?>.filled(1 << times.runners, none)
   for used in reverse 0..rest_ms.size {
-    invariant rest_ms.size == 1 << times.runners
     invariant every later in used..rest_ms.size {
       is_least_after(rest_ms[later], u32(later), times, rest_ms)
     }

@@ -108,7 +108,6 @@ proof fn one_more_runner(lineup: [Size], runner: Size, times: Times) {
     == (not has(set_of(lineup), runner) and times.of(lineup.size, runner) is not none)
 
   set_has_its_runners(lineup, times)
-  prove (lineup + [runner])[..lineup.size] == lineup
 }
 
 // Choosing the next runner can't improve on the best lineup that begins without them.
@@ -116,10 +115,6 @@ proof fn a_choice_is_no_better(lineup: [Size], runner: Size, times: Times, rest_
   require are_least_times(rest_ms, times) and is_viable(lineup + [runner], times, rest_ms)
   claim is_viable(lineup, times, rest_ms)
   claim best_from(lineup, times, rest_ms) <= best_from(lineup + [runner], times, rest_ms)
-
-  prove every leg in 0..lineup.size { (lineup + [runner])[leg] == lineup[leg] }
-  prove (lineup + [runner])[lineup.size] == runner
-  prove times.allows(lineup, lineup.size)
 
   set_has_its_runners(lineup, times)
   one_more_runner(lineup, runner, times)
@@ -142,8 +137,6 @@ proof fn some_choice_is_as_good(lineup: [Size], times: Times, rest_ms: [Int?]) {
       is_viable(lineup + [runner], times, rest_ms)
         and best_from(lineup + [runner], times, rest_ms) == best_from(lineup, times, rest_ms)
     }
-  } by {
-    one_more_runner(lineup, runner, times)
   }
 }
 
@@ -153,7 +146,6 @@ proof fn nothing_is_left_after(lineup: [Size], times: Times, rest_ms: [Int?]) {
     and best_from(lineup, times, rest_ms) == times.total_ms(lineup)
 
   set_has_its_runners(lineup, times)
-  prove is_least_after(rest_ms[set_of(lineup)], set_of(lineup), times, rest_ms)
 }
 
 proof fn each_beginning_is_viable(lineup: [Size], legs: Int, times: Times, rest_ms: [Int?]) {
@@ -166,7 +158,6 @@ proof fn each_beginning_is_viable(lineup: [Size], legs: Int, times: Times, rest_
     nothing_is_left_after(lineup, times, rest_ms)
   } else {
     each_beginning_is_viable(lineup, legs + 1, times, rest_ms)
-    prove lineup[..legs + 1] == lineup[..legs] + [lineup[legs]]
     a_choice_is_no_better(lineup[..legs], lineup[legs], times, rest_ms)
   }
 }
@@ -195,6 +186,8 @@ proof fn a_lead_is_kept(
 
   a_choice_is_no_better(other[..leg], other[leg], times, rest_ms)
   some_choice_is_as_good(draft.lineup, times, rest_ms)
+
+  // A tie is settled by the earlier legs, whoever runs the next.
   prove every runner in 0..times.runners {
     (draft.lineup + [runner])[..leg] == draft.lineup
       and (if draft.lineup < other[..leg] { draft.lineup + [runner] < other })
@@ -224,9 +217,7 @@ proof fn nothing_better_is_dropped(
   prove other == other[..leg] + [other[leg]]
 
   if any draft in drafts { draft.lineup == other[..leg] } {
-    prove has_each_way_on(longer, other[..leg], times, rest_ms)
     prove other[leg] < times.runners and is_viable(other[..leg] + [other[leg]], times, rest_ms)
-    prove any next in longer { next.lineup == other }
   } else {
     // Each draft has its own way on that beats the other, so there are at least as many of those.
     prove every draft in drafts {
@@ -239,10 +230,6 @@ proof fn nothing_better_is_dropped(
 
     ahead = longer.find_where(next => not next.beats(other, times, rest_ms)) else longer.size
     prove every at in ahead..longer.size { not longer[at].beats(other, times, rest_ms) }
-    prove every draft in drafts {
-      any next in longer[..ahead] { next.lineup[..leg] == draft.lineup }
-    }
-
     each_needs_its_own(drafts, longer[..ahead], leg)
   }
 }

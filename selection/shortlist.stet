@@ -144,6 +144,5 @@ fn can_fill(legs: Size, runners: SquadSize, conditions: [Condition]) -> Bool {
   }))
 
   times = Times { runners, by_leg }
-  prove allows_just(times, conditions, legs, runners)
   not best_lineups(times, 1).is_empty()
 }
