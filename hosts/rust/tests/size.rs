@@ -1,7 +1,8 @@
-//! Runs races and shortlists of real size, and at the ends of every range.
+//! Runs races, shortlists and trials of real size, and at the ends of every range.
 
 use std::time::{Duration, Instant};
-use stet_sash::{run_race, shortlist, Cutoff, Leg, Pick, Runner, Stretch, Team, Temperament};
+use stet_sash::{replay, run_race, run_trial, shortlist, stet, Condition, Cutoff, Leg, Pick};
+use stet_sash::{Refusal, Runner, Stretch, Team, Temperament, Trial};
 
 /// Runs legs of 21 rolling kilometres, and checks the rules of the relay from the results alone.
 fn check_race(team_count: i64, leg_count: i64) {
@@ -115,4 +116,42 @@ fn a_shortlist_from_twenty_identical_runners() {
     // Every lineup ties, and there are eleven runners left for the last leg.
     assert_eq!(picks[0].lineup, [0, 1, 2, 3, 4, 5, 6, 7, 8, 9]);
     assert_eq!(picks[99].lineup, [0, 1, 2, 3, 4, 5, 6, 7, 17, 8]);
+}
+
+#[test]
+fn twenty_legs_with_only_nineteen_runners_free_are_refused_at_the_last() {
+    let conditions: Vec<_> = (0..20).map(|leg| Condition::Barred { runner: 7, leg }).collect();
+    let error = shortlist(&hilly_course(20), &mixed_squad(20), 100, &conditions).unwrap_err();
+    assert!(matches!(error, stet::Error::Failed(Refusal::NoPossibleLineup { leg: 19 })));
+}
+
+/// The legs are very short, since it runs a hundred thousand races.
+#[test]
+fn a_trial_of_a_hundred_lineups_over_a_thousand_days() {
+    let leg = |cutoff| Leg { stretches: vec![Stretch::with_defaults(20)], cutoff };
+    let legs = vec![leg(None), leg(Some(Cutoff::BehindLeaderMs(20)))];
+    let in_form = |runner| Runner { form_spread_ms_per_km: 5_000, ..runner };
+    let squad: Vec<_> = mixed_squad(20).into_iter().map(in_form).collect();
+    let rivals = vec![Team { lineup: squad[..2].to_vec() }];
+    let trial = Trial {
+        wind_spread_mm_per_s: 2_000,
+        ..Trial::with_defaults(legs, squad, rivals, 1_000, u64::MAX, 1)
+    };
+
+    let picks = shortlist(&trial.legs, &trial.squad, 100, &[]).unwrap();
+    let lineups: Vec<_> = picks.into_iter().map(|pick| pick.lineup).collect();
+    let reports = run_trial(&trial, &lineups).unwrap();
+
+    assert_eq!(reports.len(), 100);
+    assert!(reports.is_sorted_by_key(|report| -report.days_on_target));
+    assert!(reports[0].days_on_target > reports[99].days_on_target);
+    for report in &reports {
+        assert_eq!(report.days_in_place.iter().sum::<i64>(), 1_000);
+        assert_eq!(report.days_sent_off[1] + report.days_with_own_sash, 1_000);
+
+        let race = replay(&trial, &report.lineup, 999).unwrap();
+        let standings = &run_race(&race.legs, &race.teams).unwrap()[1].standings;
+        let own = standings.iter().find(|standing| standing.team == 0).unwrap();
+        assert_eq!((report.days[999].time_ms, report.days[999].place), (own.time_ms, own.place));
+    }
 }
