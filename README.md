@@ -1,19 +1,19 @@
 # Passing the Sash
-A library, called from Rust, that runs an ekiden: a long-distance road relay whose runners pass a cloth sash. You supply the runners, hills, wind and cutoffs. It decides, second by second, when each runner shelters in a pack, chases or drops back, and returns the splits, the exchanges and the true standings.
+A library, called from Rust, that runs an ekiden: a long-distance road relay whose runners pass a cloth sash. You supply the runners, hills, wind and cutoffs. It decides, second by second, when each runner shelters in a pack, chases or drops back, and returns the splits, the exchanges and the true standings. It also helps a coach choose a lineup: it shortlists the best from a squad on paper, and tries them over many days of varied form and wind.
 
 ## Try it
 Build the crate, and run the coach's program in hosts/rust:
 
     stet release --lib rust sash.stet -o dist/rust
     cd hosts/rust
-    cargo run                                 # races the roster in its own order
+    cargo run                                 # races the roster's first five
     cargo run -- Fujita Hara Ito Aoki Endo    # races that lineup
-    cargo run -- --best                       # races all 120 lineups
+    cargo run -- --best                       # shortlists ten lineups, and tries them over 100 days
 
-In the first race Aoki hangs on to the leaders too long and blows up, and Shiokaze, sent off early twice, crosses the line fifth but places seventh.
+In the first race Aoki hangs on to the leaders too long and blows up, and Shiokaze, sent off early twice, crosses the line fifth but places seventh. `--best` runs a thousand races, which takes about half a minute.
 
 ## Call it
-Add `stet_sash = { path = "dist/rust" }` to your dependencies. There's one function, `run_race`.
+Add `stet_sash = { path = "dist/rust" }` to your dependencies. `run_race` runs one race.
 
 ```rust
 use stet_sash::{run_race, Cutoff, Leg, Runner, Stretch, Team};
@@ -47,6 +47,60 @@ Teams and legs are known by their positions in your lists, from 0. Each leg's re
 
 A race that can't be run, such as one with a lineup of the wrong size, fails with a `Problem`. A number outside its range is rejected as `InvalidArgument`. `cargo doc` shows every field and range. A race of 21 teams over ten 21 km legs takes about 0.2 seconds.
 
+## Choose a lineup
+`shortlist` finds the lineups that are best on paper, `run_trial` races them over many days, and `replay` gives the race for any lineup and day. A lineup has a squad position for each leg.
+
+```rust
+use stet_sash::{replay, run_race, run_trial, shortlist};
+use stet_sash::{Condition, Cutoff, Leg, Runner, Stretch, Team, Trial};
+
+fn main() -> Result<(), Box<dyn std::error::Error>> {
+    let leg = |length_m, cutoff| Leg { stretches: vec![Stretch::with_defaults(length_m)], cutoff };
+    let legs = vec![leg(3_000, None), leg(5_000, Some(Cutoff::BehindLeaderMs(20_000)))];
+
+    // On any day, a runner may be up to 4 seconds a kilometre faster or slower than usual.
+    let runner = |pace| Runner { form_spread_ms_per_km: 4_000, ..Runner::with_defaults(pace, 250) };
+    let squad = [180_000, 183_000, 186_000, 190_000].map(runner).to_vec();
+    let rivals = vec![Team { lineup: vec![runner(182_000), runner(183_000)] }];
+
+    // The five best on paper that keep the first runner off the long leg.
+    let picks = shortlist(&legs, &squad, 5, &[Condition::Barred { runner: 0, leg: 1 }])?;
+    let lineups: Vec<_> = picks.iter().map(|pick| pick.lineup.clone()).collect();
+
+    let trial = Trial {
+        legs,
+        squad,
+        rivals,
+        days: 100,
+        seed: 7,
+        target_place: 1,
+        wind_spread_mm_per_s: 1_500,
+    };
+    let reports = run_trial(&trial, &lineups)?;
+    for r in &reports {
+        let paper_ms = picks[r.index].paper_time_ms;
+        println!("{:?}: {paper_ms} ms on paper, and won {} days", r.lineup, r.days_on_target);
+    }
+
+    // Watch the top lineup's first day in full.
+    let race = replay(&trial, &reports[0].lineup, 0)?;
+    println!("{:#?}", run_race(&race.legs, &race.teams)?);
+    Ok(())
+}
+```
+
+A paper time is the sum of the runners' times, each racing their leg alone. `Condition::Fixed` puts a runner on a leg, and `Condition::Barred` keeps them off one.
+
+The reports are ranked by most days on target, then least total time, then your order. Each has:
+- `days`: the lineup's true time and place on each day.
+- `mean_time_ms`, `days_in_place` and `days_on_target`.
+- `days_sent_off` at each exchange, and `days_with_own_sash`.
+- `days_faster_than_top` and `days_slower_than_top`.
+
+A squad has up to 20 runners, a shortlist or a trial up to 100 lineups, and a trial up to 1,000 days. A request that can't be met fails with a `Refusal`, which says what's wrong and where. Only a trial's days use the spreads.
+
+A shortlist of 100 from 20 runners, for ten 21 km legs, takes under a second. A trial runs one whole race for each lineup and day, one after another, so the largest takes as long as 100,000 races.
+
 ## How runners race
 - A runner can hold their pace for ever. Anything harder comes out of the **reserve**, which a lone runner spreads over the leg, keeping a little for a kick in the last 400 m.
 - **Shelter** cuts the drag of the air by 60%. That's worth about 5 seconds a kilometre on a still day, and more in a headwind. A runner goes past anyone who's too slow for them, and sits behind the nearest who isn't, if they can afford the pace.
@@ -56,6 +110,7 @@ A race that can't be run, such as one with a lineup of the wrong size, fails wit
 The numbers are plausible, but they aren't fitted to real races.
 
 ## What's proved
+### A race
 A call of `run_race` always ends, and can't use a clock, random numbers or anything else but its arguments. It fails with a `Problem` just when there are no teams or no legs, a leg has no road, the first leg has a cutoff, or a lineup is the wrong size, and the reason that it gives is true.
 
 In every race that it returns:
@@ -75,7 +130,25 @@ Each leg's runs are also a true account of a race in strides of up to a second, 
 
 **Only tested:** those prices; that a runner who's close behind does get shelter, from the nearest; who goes in front, and that strides end on the clock's whole seconds; that a bold runner blows up no sooner than they must; the rest of the tactics; that no race panics; that a race repeats exactly; and the Rust program. Generated races, with legs of up to five stretches and 6.4 km, are compared with a plain model of the turns and the timing.
 
-**Checked at run time:** the ranges of the inputs, on every call, and overflow and indexes.
+### A shortlist and a trial
+`shortlist` and `run_trial` always end. Like `replay`, they use nothing but their arguments, and are refused just when the request breaks a limit or a rule, or the conditions leave no lineup.
+
+In every shortlist:
+- Each lineup fills every leg from the squad, uses no runner twice, and keeps your conditions.
+- Each paper time is the sum of its runners' times alone on their legs. The lineups are in order of that time, and then of squad position, and none is listed twice.
+- There are no more than you asked for. A lineup that keeps your conditions is left out only if the list is full, and all that are on it come before that one.
+
+In every trial:
+- There's one report for each lineup. Each of its days has the time, the place, the cutoff starts and the sash that `run_race` gives for that lineup's replay, by the true standings. A replay isn't told which other lineups are tried.
+- The mean and all the counts are true of those days, and the reports are ranked as above.
+- A replay has your course, your lineup and then your rivals. Only the paces and the winds differ, each by no more than its spread, and a leg's wind changes by the same amount on all of its stretches.
+- On any day, all lineups meet the same winds and rivals, and a runner has the same form on any leg. Changing the number of days or the target changes none of that.
+
+**Where the proofs stop.** They bound the draws and no more, so draws that were always 0 would pass them. They time a lone runner by the code that runs a race's leg, and not by a call of `run_race`. As above, a call that panics doesn't break any of them.
+
+**Only tested:** that the draws are even and independent, and change with the seed; that a paper time agrees with races of one runner; which reason a refusal gives; that a single race and a paper time ignore spreads; that no call panics; and the speed.
+
+**Checked at run time,** in all four functions: the ranges of the inputs, on every call, and overflow and indexes.
 
 ## Where things are
 | Path | What it has |
@@ -83,4 +156,6 @@ Each leg's runs are also a true account of a race in strides of up to a second, 
 | sash.stet | `run_race`, and the claims about a whole race |
 | race/ | The inputs (course, runner), the physics (effort, path, shelter, reserve), the decisions (tactics), a leg (stride, racer, leg, timing) and the relay (exchange, standings) |
 | race/rules.stet, race/account.stet | What the proofs mean by a fair leg, and by a true account of it |
+| selection/ | The shortlist (shortlist, search), the trial (days, trial), and what both refuse (refusal) |
+| selection/rules.stet, selection/search_proof.stet | What the proofs mean by a good request, and why the search misses no better lineup |
 | hosts/rust/ | The coach's program, and the tests in Rust, which test/hosts.sh runs |

@@ -1,6 +1,7 @@
 //! Calls the library as any Rust program would.
 
-use stet_sash::{run_race, stet, Cutoff, Leg, Problem, Runner, Stretch, Team};
+use stet_sash::{replay, run_race, run_trial, shortlist, stet, Condition, Cutoff, Leg, Problem};
+use stet_sash::{Refusal, Runner, Stretch, Team, Trial};
 
 fn leg(length_m: i64, cutoff: Option<Cutoff>) -> Leg {
     Leg { stretches: vec![Stretch::with_defaults(length_m)], cutoff }
@@ -92,6 +93,46 @@ fn in_the_readme_example_the_second_team_crosses_the_line_first_and_loses() {
 
     let second = results[1].standings[1];
     assert_eq!((second.team, second.place, second.road_place), (1, 2, 1));
+}
+
+#[test]
+fn in_the_readme_example_a_shortlist_goes_into_a_trial() {
+    let legs = vec![leg(3_000, None), leg(5_000, Some(Cutoff::BehindLeaderMs(20_000)))];
+    let runner = |pace| Runner { form_spread_ms_per_km: 4_000, ..Runner::with_defaults(pace, 250) };
+    let squad = [180_000, 183_000, 186_000, 190_000].map(runner).to_vec();
+    let rivals = vec![Team { lineup: vec![runner(182_000), runner(183_000)] }];
+
+    let picks = shortlist(&legs, &squad, 5, &[Condition::Barred { runner: 0, leg: 1 }]).unwrap();
+    let lineups: Vec<_> = picks.iter().map(|pick| pick.lineup.clone()).collect();
+    let trial = Trial {
+        legs,
+        squad,
+        rivals,
+        days: 100,
+        seed: 7,
+        target_place: 1,
+        wind_spread_mm_per_s: 1_500,
+    };
+    let reports = run_trial(&trial, &lineups).unwrap();
+    assert_eq!(lineups, [[0, 1], [0, 2], [2, 1], [1, 2], [3, 1]]);
+    assert_eq!(reports[0].lineup, [0, 1]);
+
+    let race = replay(&trial, &reports[0].lineup, 0).unwrap();
+    let results = run_race(&race.legs, &race.teams).unwrap();
+    let own = results[1].standings.iter().find(|standing| standing.team == 0).unwrap();
+    assert_eq!((own.time_ms, own.place), (reports[0].days[0].time_ms, reports[0].days[0].place));
+}
+
+#[test]
+fn a_refused_trial_says_what_is_wrong_and_where() {
+    let legs = vec![leg(1000, None), leg(1000, None)];
+    let trial = Trial::with_defaults(legs, team(&[200, 250]).lineup, vec![], 3, 7, 1);
+    let error = run_trial(&trial, &[vec![0, 1], vec![0, 0]]).unwrap_err();
+    assert!(matches!(
+        error,
+        stet::Error::Failed(Refusal::RunnerTwice { lineup: 1, leg: 1, runner: 0 })
+    ));
+    assert_eq!(error.to_string(), "the lineup at index 1 has runner 0 for a second time on leg 1");
 }
 
 #[test]
