@@ -1,11 +1,10 @@
 # Notes
 
 ## Open questions
-- **Should a shortlist refuse a bad spread?** Paper times ignore spreads, but the ticket lists its refusals for both calls. So a shortlist refuses the same squads that a trial does.
-- **Does a shared place meet the target?** It does. A lineup that ties with a rival for first has taken first place that day.
+- **Should an official sheet add up, or should every leg time be rounded up?** It can't always do both. Two legs of 200.4 s each round up to 201, but the team's 400.8 s rounds up to 401, and 402 would be over a second out. Rule 1 outranks the rounding, so the sheet adds up, and those legs show 201 and 200. This is common: in the coach's first race it takes a second off 18 of the 40 leg times, such as Hokuto's last, where 38:39.453 shows as 38:39 and not 38:40. If rule 1 is meant only for exact times, each leg time could be rounded up by itself, and that race's rows would add up to 1 to 3 s more than their team times.
 
 ## Rules that must always hold
-1. A team's time is exactly the sum of its runners' leg times, even after a cutoff start.
+1. A team's time is exactly the sum of its runners' leg times, even after a cutoff start. That goes for official times too.
 2. A runner starts only on receiving the sash or at the cutoff, whichever comes first. The first runners start at the gun.
 3. Nobody gains shelter without another runner close ahead.
 4. Nobody spends more reserve than they have, or holds more than they started with.
@@ -14,6 +13,7 @@
 7. In a trial, every lineup meets the same days. Its times and places never depend on which others are tried, or in what order.
 8. Every figure of a trial is true of the races that the coach can replay, by true standings.
 9. No shortlist uses a runner twice in a lineup, breaks the coach's conditions, or leaves out a better lineup.
+10. Every official time is less than a second from the exact time that it stands for.
 
 ## Other rules
 ### A race
@@ -35,15 +35,22 @@
 - A split's move is what the runner means to do, and its `sheltered_by` is what they get, so either can show shelter without the other.
 - A single race ignores spreads, even those that a trial would refuse.
 
+### Official times
+- A team's official time so far is its exact time, with any fraction of a second rounded up.
+- An official leg time is what the leg adds to the team's official time. That's the runner's exact time rounded up, or rounded down where the legs wouldn't otherwise add up to the team's time.
+- So runners with the same exact time can be a second apart officially, a slightly faster one can show the slower time, and a later leg that takes under a second can show 0.
+- Places and the order of the standings go by exact times, so teams with the same official time can have different places.
+- The coach's program ends a race with the official sheet, in the order of the final standings.
+
 ### A shortlist and a trial
 - A squad has up to 20 runners. A lineup gives a squad position for each leg, with no runner twice.
 - A paper time is the sum of the runners' times, each racing their leg alone from the gun, with no cutoffs or spreads.
 - A shortlist has the 1 to 100 lineups with the least paper times, best first, or all that exist. Ties go by squad position on the first leg, then the second, and so on.
 - A runner can be fixed to a leg, or barred from any. A condition may be repeated. If the conditions leave no lineup, the refusal names the first leg that can't be filled along with those before it.
-- A trial races each of 1 to 100 lineups separately, entered first, on each of 1 to 1,000 days. The same lineup may be given twice, and the target place may be lower than last.
+- A trial races each of 1 to 100 lineups separately, entered first, on each of 1 to 1,000 days. The same lineup may be given twice, and the target place may be lower than last. A shared place meets the target.
 - Each day, every runner's pace moves by a whole number drawn evenly from minus to plus their spread. Each leg has one such draw for the wind, which is added to all of its stretches.
 - A draw depends only on the seed, the day, its own spread and whose it is: a squad position, a rival's position and leg, or a leg. So more days, or another runner at the end of the squad, leave the other draws as they were.
 - A mean time is rounded to the nearest millisecond, halves up.
 - Lineups are ranked by most days on target, then least total time, then the coach's order. A day on which a lineup has the same time as the top one counts as neither faster nor slower.
-- A spread is refused if it's negative or could take a pace or a wind out of its range, even for a runner who is in no lineup.
+- A shortlist and a trial both refuse a spread that's negative or could take a pace or a wind out of its range, even for a runner who is in no lineup.
 - A replay can be of any lineup from the squad, tried or not, on any of the trial's days, which count from 0.
