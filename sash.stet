@@ -5,6 +5,7 @@
 import ./race/course { Road, Stretch }
 import ./race/exchange { Cutoff, Exchange }
 import ./race/leg { Entrant, run_leg }
+import ./race/official { OfficialTimes }
 import ./race/rules { is_fair_leg }
 import ./race/runner { Runner }
 import ./race/standings { Standing, Tally, has_ties_in_order, is_ranking, rank }
@@ -33,6 +34,8 @@ pub data LegResult {
   runs: List<Run>,
   // The true standings at the end of this leg, with the best first.
   standings: List<Standing>,
+  // Each team's times in whole seconds, in the same order as the runs.
+  official_times: List<OfficialTimes>,
 }
 
 // Why a race can't be run.
@@ -137,7 +140,11 @@ export fn run_race(legs: [Leg], teams: [Team]) -> List<LegResult> fails Problem 
       tallies[team].after(runs[team], was_cut_off)
     })
 
-    results.push(LegResult { exchanges, runs, standings: rank(tallies) })
+    official_times = List.filled_by(teams.size, team => {
+      OfficialTimes(runs[team].time_ms, tallies[team].time_ms)
+    })
+
+    results.push(LegResult { exchanges, runs, standings: rank(tallies), official_times })
   }
 
   results

@@ -141,6 +141,24 @@ test "in any race, a team's time is its finish plus the head starts that cutoffs
   }
 }
 
+test "in any race, official times add up, and are less than a second from the exact ones" (
+  drawn: [(AnyRoad, AnyCutoff); 3],
+  lineups: [[AnyRunner; 3]; 2],
+) {
+  teams = lineups.map(lineup => Team { lineup: lineup.map(who => who.runner()) })
+  results = run_race(course_of(drawn), teams)
+
+  for index, leg in results {
+    for standing in leg.standings {
+      official = leg.official_times[standing.team]
+      so_far = results[..index + 1].map(earlier => earlier.official_times[standing.team])
+      expect official.team_time_s == so_far.sum(times => times.leg_time_s)
+      expect 0 <= official.team_time_s * 1_000 - standing.time_ms < 1_000
+      expect (official.leg_time_s * 1_000 - leg.runs[standing.team].time_ms).abs() < 1_000
+    }
+  }
+}
+
 // Whoever is named as giving shelter passed the same mark first, and by no more than 3 m takes. At
 // the slowest that anyone can go, about 0.13 m/s, that's under 24 seconds.
 fn check_shelter(run: Run, runs: [Run]) {
