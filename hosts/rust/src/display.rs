@@ -18,7 +18,7 @@ pub fn print_race(
         print_splits(out, &leg.runs[0])?;
         print_standings(out, leg)?;
     }
-    Ok(())
+    print_official_sheet(out, results)
 }
 
 fn print_cutoffs(out: &mut impl Write, leg: &LegResult) -> io::Result<()> {
@@ -83,6 +83,29 @@ fn print_standings(out: &mut impl Write, leg: &LegResult) -> io::Result<()> {
     writeln!(out)
 }
 
+fn print_official_sheet(out: &mut impl Write, results: &[LegResult]) -> io::Result<()> {
+    let last = results.last().expect("a race has a leg");
+    writeln!(out, "Official results")?;
+    writeln!(out, "  place  team    {}  team time", leg_columns(LEG_NAMES))?;
+    for standing in &last.standings {
+        let team = standing.team;
+        let legs = results.iter().map(|leg| whole_clock(leg.official_times[team].leg_time_s));
+        writeln!(
+            out,
+            "  {:5}  {:8}{}  {:>9}",
+            standing.place,
+            TEAM_NAMES[team],
+            leg_columns(legs),
+            whole_clock(last.official_times[team].team_time_s),
+        )?;
+    }
+    Ok(())
+}
+
+fn leg_columns(cells: impl IntoIterator<Item = impl Display>) -> String {
+    cells.into_iter().map(|cell| format!("  {cell:>8}")).collect()
+}
+
 pub fn print_trial(
     out: &mut impl Write,
     roster: &[Athlete],
@@ -117,11 +140,22 @@ fn list_counts<'a>(counts: impl Iterator<Item = (impl Display, &'a i64)>) -> Str
 
 /// Shows a time to the millisecond, which is what the totals and the places go by.
 pub fn clock(ms: i64) -> String {
-    let (minutes, seconds, thousandths) = (ms / 60_000, ms / 1000 % 60, ms % 1000);
+    format!("{}.{:03}", whole_clock(ms / 1000), ms % 1000)
+}
+
+/// Shows whole seconds, as 38:40 or 2:58:35.
+fn whole_clock(time_s: i64) -> String {
+    let (minutes, seconds) = (time_s / 60, time_s % 60);
     match minutes / 60 {
-        0 => format!("{minutes}:{seconds:02}.{thousandths:03}"),
-        hours => format!("{hours}:{:02}:{seconds:02}.{thousandths:03}", minutes % 60),
+        0 => format!("{minutes}:{seconds:02}"),
+        hours => format!("{hours}:{:02}:{seconds:02}", minutes % 60),
     }
+}
+
+#[test]
+fn whole_seconds_are_padded_and_carry() {
+    let shown = [0, 189, 2320, 3599, 3600, 10_715].map(whole_clock);
+    assert_eq!(shown, ["0:00", "3:09", "38:40", "59:59", "1:00:00", "2:58:35"]);
 }
 
 #[test]

@@ -100,7 +100,8 @@ fn shiokaze_is_sent_off_twice_and_crosses_the_line_fifth_but_places_seventh() {
     let report = coach(&[]).unwrap();
     assert_eq!(report.matches("Shiokaze is sent off").count(), 2);
 
-    let final_row = report.lines().rfind(|line| line.contains("Shiokaze")).unwrap();
+    let (legs, _) = report.split_once("Official results\n").unwrap();
+    let final_row = legs.lines().rfind(|line| line.contains("Shiokaze")).unwrap();
     let words: Vec<_> = final_row.split_whitespace().collect();
     assert_eq!(words[..3], ["7", "5", "Shiokaze"]);
 }
@@ -130,6 +131,35 @@ fn each_printed_total_is_the_sum_of_the_printed_leg_times() {
         }
     }
     assert_eq!(sums.len(), 8);
+}
+
+#[test]
+fn the_official_sheet_follows_the_final_standings_and_each_row_adds_up() {
+    for names in [&[][..], &["Kato", "Mori", "Noda", "Fujita", "Endo"]] {
+        let report = coach(names).unwrap();
+        let (legs, sheet) = report.split_once("Official results\n").unwrap();
+        let standings: Vec<_> = legs.split_terminator("\n\n").map(rows_of_table).collect();
+        let rows = rows_of_table(sheet);
+        assert_eq!(rows.len(), 8);
+
+        for (row, last) in rows.iter().zip(&standings[4]) {
+            let [place, team, leg_times @ .., team_time] = &row[..] else { panic!("{row:?}") };
+            assert_eq!((*place, *team, leg_times.len()), (last[0], last[2], 5));
+            assert!((0..1000).contains(&(read_ms(team_time) - read_ms(last[4]))), "{row:?}");
+            assert_eq!(read_ms(team_time), leg_times.iter().map(|time| read_ms(time)).sum());
+
+            for (time, leg) in leg_times.iter().zip(&standings) {
+                let exact = leg.iter().find(|exact| exact[2] == *team).unwrap()[3];
+                assert!((read_ms(time) - read_ms(exact)).abs() < 1000, "{time} for {exact}");
+            }
+        }
+    }
+}
+
+/// Returns the words of each row under the heading that begins with "place".
+fn rows_of_table(block: &str) -> Vec<Vec<&str>> {
+    let rows = block.lines().skip_while(|line| !line.starts_with("  place")).skip(1);
+    rows.map(|row| row.split_whitespace().collect()).collect()
 }
 
 /// Runs the program with its output sent elsewhere, and returns its exit code and its complaint.

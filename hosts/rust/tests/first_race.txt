@@ -147,3 +147,13 @@ Leg 5, Home: Ito
       7     5  Shiokaze    37:42.607  3:05:10.992  spare sash
       8     8  Yamabiko    39:45.220  3:11:01.566  spare sash
 
+Official results
+  place  team          City  Seafront      Pass   Descent      Home  team time
+      1  Hokuto       34:53     45:09     32:28     27:26     38:39    2:58:35
+      2  Seiran       34:53     45:13     32:35     27:14     38:41    2:58:36
+      3  Akagane      34:54     45:10     33:22     27:02     38:21    2:58:49
+      4  Tsurumi      34:53     45:09     33:24     27:02     39:39    3:00:07
+      5  Kitaura      37:32     45:38     33:50     27:22     39:46    3:04:08
+      6  Midorino     35:37     47:11     34:14     28:12     39:45    3:04:59
+      7  Shiokaze     36:39     46:49     35:17     28:44     37:42    3:05:11
+      8  Yamabiko     37:39     50:09     34:44     28:45     39:45    3:11:02
