@@ -106,6 +106,11 @@ export fn run_race(legs: [Leg], teams: [Team]) -> List<LegResult> fails Problem 
     every leg in result { gains_nothing_by_cutoffs(leg) }
   }
 
+  claim if succeeds { has_official_times_that_add_up(result) }
+  claim if succeeds {
+    every leg in result { has_official_times_within_a_second(leg) }
+  }
+
   check_entries(legs, teams)
 
   var results = List<LegResult>(), tallies = List.filled(teams.size, Tally {})
@@ -121,6 +126,12 @@ export fn run_race(legs: [Leg], teams: [Team]) -> List<LegResult> fails Problem 
     invariant every earlier in results { gains_nothing_by_cutoffs(earlier) }
     invariant if results.last() is some(latest) {
       every team, tally in tallies { tally.time_ms >= latest.runs[team].finish_ms }
+    }
+
+    invariant has_official_times_that_add_up(results)
+    invariant every earlier in results { has_official_times_within_a_second(earlier) }
+    invariant every team, tally in tallies {
+      0 <= sum_of_official_leg_times(results, team) * 1_000 - tally.time_ms < 1_000
     }
 
     exchanges: List<Exchange> = match results.last() {
@@ -177,6 +188,31 @@ spec fn has_true_times(results: [LegResult]) -> Bool {
 
 spec fn sum_of_leg_times(results: [LegResult], team: Int) -> Int {
   results.sum(leg => leg.runs.get(team)?.time_ms else 0)
+}
+
+// After every leg, a team's official time is exactly the sum of its runners' official leg times.
+spec fn has_official_times_that_add_up(results: [LegResult]) -> Bool {
+  every index, leg in results {
+    every team, official in leg.official_times {
+      official.team_time_s == sum_of_official_leg_times(results[..index + 1], team)
+    }
+  }
+}
+
+spec fn sum_of_official_leg_times(results: [LegResult], team: Int) -> Int {
+  results.sum(leg => leg.official_times.get(team)?.leg_time_s else 0)
+}
+
+// Every official time is less than a second from the exact one, and a team's is never below it.
+spec fn has_official_times_within_a_second(leg: LegResult) -> Bool {
+  leg.official_times.size == leg.runs.size
+    and every team, run in leg.runs {
+      -1_000 < leg.official_times[team].leg_time_s * 1_000 - run.time_ms < 1_000
+    }
+    and every standing in leg.standings {
+      leg.official_times.get(standing.team) is some(official)
+        and 0 <= official.team_time_s * 1_000 - standing.time_ms < 1_000
+    }
 }
 
 // A team has its own sash until the first exchange at which that wasn't passed.
