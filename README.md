@@ -1,5 +1,5 @@
 # Passing the Sash
-A library, called from Rust, that runs an ekiden: a long-distance road relay whose runners pass a cloth sash. You supply the runners, hills, wind and cutoffs. It decides, second by second, when each runner shelters in a pack, chases or drops back, and returns the splits, the exchanges and the true standings. It also helps a coach choose a lineup: it shortlists the best from a squad on paper, and tries them over many days of varied form and wind.
+A library, called from Rust, that runs an ekiden: a long-distance road relay whose runners pass a cloth sash. You supply the runners, hills, wind and cutoffs. It decides, second by second, when each runner shelters in a pack, chases or drops back, and returns the splits, the exchanges, the true standings and the official times. It also helps a coach choose a lineup: it shortlists the best from a squad on paper, and tries them over many days of varied form and wind.
 
 ## Try it
 Build the crate, and run the coach's program in hosts/rust:
@@ -10,7 +10,7 @@ Build the crate, and run the coach's program in hosts/rust:
     cargo run -- Fujita Hara Ito Aoki Endo    # races that lineup
     cargo run -- --best                       # shortlists ten lineups, and tries them over 100 days
 
-In the first race Aoki hangs on to the leaders too long and blows up, and Shiokaze, sent off early twice, crosses the line fifth but places seventh. `--best` runs a thousand races, which takes about half a minute.
+In the first race Aoki hangs on to the leaders too long and blows up, and Shiokaze, sent off early twice, crosses the line fifth but places seventh. Each race ends with its official sheet. `--best` runs a thousand races, which takes about half a minute.
 
 ## Call it
 Add `stet_sash = { path = "dist/rust" }` to your dependencies. `run_race` runs one race.
@@ -44,8 +44,26 @@ Teams and legs are known by their positions in your lists, from 0. Each leg's re
 - `exchanges`: when each team's sash arrived, when its runner left, and whether the sash was passed.
 - `runs`: each team's start, finish and leg time, a split for each kilometre, and the spells of sheltering, chasing and so on.
 - `standings`: each team's true time and place so far, beside its place on the road.
+- `official_times`: each team's leg time and time so far, in whole seconds.
 
 A race that can't be run, such as one with a lineup of the wrong size, fails with a `Problem`. A number outside its range is rejected as `InvalidArgument`. `cargo doc` shows every field and range. A race of 21 teams over ten 21 km legs takes about 0.2 seconds.
+
+## Get the official times
+Every result of `run_race` has them, so a trial's replay does too. This prints a sheet for the race above:
+
+```rust
+let last = results.last().unwrap();
+for s in &last.standings {
+    let legs_s: Vec<_> = results.iter().map(|leg| leg.official_times[s.team].leg_time_s).collect();
+    let team_s = last.official_times[s.team].team_time_s;
+    println!("{}. team {}: {legs_s:?}, {team_s} s", s.place, s.team);
+}
+```
+
+- `team_time_s` is the team's time so far, with any fraction of a second rounded up: 3:09.001 becomes 3:10, and 3:09.000 stays 3:09.
+- `leg_time_s` is what the leg adds to that, so a row always adds up. It's the runner's time rounded up, **or rounded down where the row would otherwise come to too much**. Two legs of 200.4 s show 201 and 200, for a team time of 401.
+
+Places and the order of the standings go by the exact times, so two teams can have the same official time and different places. All other times are in milliseconds.
 
 ## Choose a lineup
 `shortlist` finds the lineups that are best on paper, `run_trial` races them over many days, and `replay` gives the race for any lineup and day. A lineup has a squad position for each leg.
@@ -115,6 +133,7 @@ A call of `run_race` always ends, and can't use a clock, random numbers or anyth
 
 In every race that it returns:
 - After each leg, a team's time is exactly the sum of its runners' leg times, each of which is the finish less the start. A cutoff start never gives a team a better time than the race clock showed as it arrived.
+- After each leg, a team's official time is its exact time rounded up to a whole second, and is exactly the sum of its official leg times. Each of those is less than a second from the runner's exact time.
 - The first runners start at the gun. Every other starts on receiving the sash or at the cutoff, whichever comes first, and the exchanges say which. A team has its own sash until its first cutoff start.
 - The standings list each team once, in order of time and then of entry. A team is placed behind just those that were faster, and on the road behind just those that arrived sooner.
 - No run takes zero time. No split shows a reserve below empty or above full, shelter from the runner's own team, or a runner who has blown up and isn't bold.
@@ -154,7 +173,7 @@ In every trial:
 | Path | What it has |
 |-|-|
 | sash.stet | `run_race`, and the claims about a whole race |
-| race/ | The inputs (course, runner), the physics (effort, path, shelter, reserve), the decisions (tactics), a leg (stride, racer, leg, timing) and the relay (exchange, standings) |
+| race/ | The inputs (course, runner), the physics (effort, path, shelter, reserve), the decisions (tactics), a leg (stride, racer, leg, timing) and the relay (exchange, standings, official) |
 | race/rules.stet, race/account.stet | What the proofs mean by a fair leg, and by a true account of it |
 | selection/ | The shortlist (shortlist, search), the trial (days, trial), and what both refuse (refusal) |
 | selection/rules.stet, selection/search_proof.stet | What the proofs mean by a good request, and why the search misses no better lineup |

@@ -96,6 +96,17 @@ fn in_the_readme_example_the_second_team_crosses_the_line_first_and_loses() {
 }
 
 #[test]
+fn as_the_readme_says_two_legs_of_200_4_seconds_show_201_and_200() {
+    let results = run_race(&[leg(1002, None), leg(1002, None)], &[team(&[200, 200])]).unwrap();
+    let last = results.last().unwrap();
+    let s = last.standings[0];
+    let legs_s: Vec<_> = results.iter().map(|leg| leg.official_times[s.team].leg_time_s).collect();
+    let team_s = last.official_times[s.team].team_time_s;
+
+    assert_eq!((legs_s, team_s, s.time_ms), (vec![201, 200], 401, 400_800));
+}
+
+#[test]
 fn in_the_readme_example_a_shortlist_goes_into_a_trial() {
     let legs = vec![leg(3_000, None), leg(5_000, Some(Cutoff::BehindLeaderMs(20_000)))];
     let runner = |pace| Runner { form_spread_ms_per_km: 4_000, ..Runner::with_defaults(pace, 250) };
