@@ -128,46 +128,57 @@ A shortlist of 100 from 20 runners, for ten 21 km legs, takes under a second. A 
 The numbers are plausible, but they aren't fitted to real races.
 
 ## What's proved
+The proofs say nothing about a call that panics, and it's only tested that none does. Every call checks the ranges of its inputs, and checks for overflow and bad indexes as it runs. No call can use a clock, outside randomness or anything else but its arguments.
+
 ### A race
-A call of `run_race` always ends, and can't use a clock, random numbers or anything else but its arguments. It fails with a `Problem` just when there are no teams or no legs, a leg has no road, the first leg has a cutoff, or a lineup is the wrong size, and the reason that it gives is true.
+`run_race` always ends. It fails with a `Problem` just when there are no teams or no legs, a leg has no road, the first leg has a cutoff, or a lineup is the wrong size, and the reason that it gives is true.
 
-In every race that it returns:
-- After each leg, a team's time is exactly the sum of its runners' leg times, each of which is the finish less the start. A cutoff start never gives a team a better time than the race clock showed as it arrived.
-- After each leg, a team's official time is its exact time rounded up to a whole second, and is exactly the sum of its official leg times. Each of those is less than a second from the runner's exact time.
-- The first runners start at the gun. Every other starts on receiving the sash or at the cutoff, whichever comes first, and the exchanges say which. A team has its own sash until its first cutoff start.
+After each leg of a race:
+- A team's time is exactly the sum of its runners' leg times, each of which is the finish less the start, and is more than zero. Even after a cutoff start, a team's time is never less than the race clock showed as it arrived.
+- A team's official time is its exact time rounded up to a whole second, and is exactly the sum of its official leg times. Each of those is less than a second above or below the runner's exact time.
+- The first runners started at the gun. Every other started on receiving the sash or at the cutoff, whichever came first, and the exchanges say which. A team has its own sash until its first cutoff start.
 - The standings list each team once, in order of time and then of entry. A team is placed behind just those that were faster, and on the road behind just those that arrived sooner.
-- No run takes zero time. No split shows a reserve below empty or above full, shelter from the runner's own team, or a runner who has blown up and isn't bold.
 
-Each leg's runs are also a true account of a race in strides of up to a second, which your runners ran on your stretches, in the order that you gave:
+A leg is run in steps of up to a second, called strides. The results agree with a race in which your runners ran your stretches, in order, by these rules:
 - Each runner goes from the start to the line, and every stride begins when and where the last one ended.
 - A stride has shelter only if another team's runner on that leg is from 0.5 to 3 m ahead for the whole of it.
-- A runner starts with a full reserve, and pays exactly for any effort above their steady one. Every metre has the price of the stretch that it's on, in open air unless they have shelter. Half of what an easier effort saves comes back, up to full.
-- Only a bold runner blows up. From then on they have no reserve, and run at 93% of their steady effort. A runner who hasn't blown up is kicking in just those strides that begin 400 m or less from the line.
-- There's a split at each kilometre and at the line. It has the first whole millisecond at or past the mark, and the move, shelter and reserve of the stride that passed it. There's a spell for each change of move, and `sheltered_ms` adds up the sheltered strides as far as the line.
+- A runner's reserve starts full, and is never overdrawn or overfull. It pays exactly for any effort above their steady one, which is the effort of their own pace on a flat, still road. Half of what an easier effort saves comes back.
+- Every metre takes the effort of its own stretch's hill and wind, in open air unless the runner has shelter.
+- Only a bold runner blows up. From then on they have no reserve, and run at 93% of their steady effort.
+- Anyone who hasn't blown up is shown as kicking in just those strides that begin 400 m or less from the line.
+- There's a split at each kilometre and at the line, with its time rounded up to the millisecond. It shows the move, shelter and reserve of the stride that passed the mark. There's a spell for each change of move, and `sheltered_ms` is the time in shelter up to the line.
 
-**Where the proofs stop.** They use the code's own prices for a pace, a hill, wind and shelter, so a wrong price would pass them. They say what a runner may do, and not what's wise, so a runner who dawdled would pass them too. Two rules are proved of each decision, but aren't carried through to the results: a chase needs a runner from 3 to 100 m ahead, and a follower picks a speed that their temperament allows in shelter on the road where they are, give or take 3 cm a second. A call that panics doesn't break any of them.
+Two more rules are proved of each decision, but not of the results that report it:
+- A runner chases only if someone is from 3 to 100 m ahead.
+- A follower's speed, give or take 3 cm a second, is one that they could hold in shelter within a limit. That's their planned effort if they're patient, and a little more if they're balanced. If they're bold, it's 115% of their steady effort.
 
-**Only tested:** those prices; that a runner who's close behind does get shelter, from the nearest; who goes in front, and that strides end on the clock's whole seconds; that a bold runner blows up no sooner than they must; the rest of the tactics; that no race panics; that a race repeats exactly; and the Rust program. Generated races, with legs of up to five stretches and 6.4 km, are compared with a plain model of the turns and the timing.
+**Only tested:**
+- How much effort a pace, a hill or a wind takes, and how much shelter saves. The proofs take those figures from the code, so wrong ones would pass.
+- The rest of the tactics: what effort a runner plans, when they follow, pass or chase, that a kick spends the last of the reserve, and that a bold runner blows up no sooner than they must. A runner who dawdled would pass the proofs.
+- That a runner who's close behind does get shelter, from the nearest; who goes in front; and that strides end on the clock's whole seconds.
+- That a race repeats exactly, and the coach's program in Rust.
+
+The tests compare generated races, with legs of up to five stretches and 6.4 km, with a plain model of who moves when and how they're timed.
 
 ### A shortlist and a trial
-`shortlist` and `run_trial` always end. Like `replay`, they use nothing but their arguments, and are refused just when the request breaks a limit or a rule, or the conditions leave no lineup.
+`shortlist` and `run_trial` always end. They and `replay` are refused just when the request breaks a limit or a rule, or the conditions leave no lineup.
 
 In every shortlist:
 - Each lineup fills every leg from the squad, uses no runner twice, and keeps your conditions.
-- Each paper time is the sum of its runners' times alone on their legs. The lineups are in order of that time, and then of squad position, and none is listed twice.
-- There are no more than you asked for. A lineup that keeps your conditions is left out only if the list is full, and all that are on it come before that one.
+- Each paper time is the sum of the times that the library worked out for its runners on their legs. That those are the times they'd run alone is only tested.
+- The lineups are in order of paper time, and then of squad position. None is listed twice, and there are no more than you asked for.
+- A lineup that keeps your conditions is left out only if the list is full, and all that are on it come before that one.
 
 In every trial:
-- There's one report for each lineup. Each of its days has the time, the place, the cutoff starts and the sash that `run_race` gives for that lineup's replay, by the true standings. A replay isn't told which other lineups are tried.
-- The mean and all the counts are true of those days, and the reports are ranked as above.
+- There's one report for each lineup. Each of its days has the time, the true place, the cutoff starts and the sash that `run_race` gives for that lineup's replay. So those don't depend on which other lineups are tried.
+- The mean and all the counts are true of those days. The reports are ranked by most days on target, then least total time, then your order.
 - A replay has your course, your lineup and then your rivals. Only the paces and the winds differ, each by no more than its spread, and a leg's wind changes by the same amount on all of its stretches.
 - On any day, all lineups meet the same winds and rivals, and a runner has the same form on any leg. Changing the number of days or the target changes none of that.
 
-**Where the proofs stop.** They bound the draws and no more, so draws that were always 0 would pass them. They time a lone runner by the code that runs a race's leg, and not by a call of `run_race`. As above, a call that panics doesn't break any of them.
-
-**Only tested:** that the draws are even and independent, and change with the seed; that a paper time agrees with races of one runner; which reason a refusal gives; that a single race and a paper time ignore spreads; that no call panics; and the speed.
-
-**Checked at run time,** in all four functions: the ranges of the inputs, on every call, and overflow and indexes.
+**Only tested:**
+- That form and wind vary at all, that they vary evenly and independently, and that they change with the seed.
+- That a single race and a paper time ignore spreads.
+- Which reason a refusal gives, and how long a call takes.
 
 ## Where things are
 | Path | What it has |
