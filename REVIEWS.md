@@ -25,3 +25,25 @@ All of it went through the released crate, from a Rust caller that isn't committ
 - Draws under neighbouring and extreme seeds, huge and negative arguments, and the same trial from eight threads at once.
 - README.md's examples, all of the coach's lineups, `--best`, bad names and a full disk.
 - Size. 21 teams over ten 21 km legs take 0.2 s, or 0.7 s in 1 m stretches. 1,000 teams take 18 s, or 83 s if all their runners are identical.
+
+## 2027-01-09, a second review, at 7adf37f
+No new bug. The code is as it was at the review above, so that one's bug and its four points still stand. The same defaults apply below.
+
+### For the owner to decide
+README.md or NOTES.md allows each of these. The worst is first.
+
+1. **A single race can turn on things that mean nothing, by minutes.** A runner who just misses a pack may never get back to it, and nothing in the results says that it was close. Only a trial with spreads averages this out.
+   - *The order of entry.* Entering the coach's team last instead of first changes its time for 2,516 of his 6,720 lineups, and its place for 228. `Hara Kato Fujita Mori Aoki` is fourth in 3:00:05.454 when entered first, and fifth in 3:03:40.830 when entered last. The first leg differs by 27 ms, and Kato then loses the pack on the second. Ties of pace at a level start go by entry, and paces in whole seconds often tie.
+   - *The fraction of a second on the race clock.* Three teams have legs of 5 m and 10,000 m, and their second runners have paces of 178,000, 182,000 and 183,000, with reserves of 280. With first runners of 380,000, 500,000 and 620,000 and no reserve, they leave 0.6 s apart, and the third joins the pack and takes 29:00.257. With 300,000, 420,000 and 540,000 they all leave 0.4 s sooner, and the third never chases and takes 29:45.952. It's rare: of 3,000 such close exchanges, 6 moved someone by over 10 s.
+   - *Getting slightly faster.* Taking 0.1 s a kilometre off all five runners makes 560 of the coach's lineups slower, 124 of them by over 10 s. `Fujita Hara Endo Noda Aoki` loses 2:20 and goes from third to fifth, because Aoki then blows up.
+2. **On a short leg, a lone runner keeps back more reserve than the kick can spend.** README.md says that they keep "a little". On 3,000 m, a runner of 180,000 with a usual reserve of 400 m finishes with 96 m unspent, in 8:13.320. Running the whole leg at the 115% limit would take 7:56.115 and cost 418 m. On 1,000 m with 200 m, they finish with 89 m unspent, 4.4 s slower than a run at the limit, which costs only 139 m. So paper times undervalue a large reserve on legs of up to about 5 km. On 10 km almost none is left.
+
+### What was tried
+All of it went through the released crate, from a Rust caller that isn't committed. Nothing panicked.
+- The figures that README.md and the doc comments give for climbing, descending and the reserve, and that `cargo doc` shows the ranges. All hold, though a reserve of 250 m gains about 214 m on a long leg.
+- Level starts of 2, 21 and 60 identical runners, from 3 to 15 minutes a kilometre, in still air, headwind and tailwind. Nobody blew up. With no reserve they string out in order of entry, and the last of 21 at 180,000 loses 3.7 s.
+- 40,000 legs with two to four runners, of club pace as well as elite, against their times alone. No patient or balanced runner lost more than 4.5 s.
+- A lineup against an exact copy of itself, over 200 days. Each wins about half, so being entered first gave the coach no clear edge.
+- Every pair of 440 draws, on the same day and one and two days apart, over 1,000 days and 30 seeds. They're as correlated as chance would make them, and no more.
+- The Rust boundary. A bad number deep in an argument is named by its path. Memory stays flat over a million calls, refused ones included, and over 30,000 short-lived threads. A race and a shortlist run on a 32 KB stack.
+- Size. 100,000 legs of 100 m take 2 s, and a leg of a million 1 m stretches takes 0.8 s. A shortlist of twenty 21 km legs in 1 m stretches takes 1.6 s, and refusing one with 100,000 conditions takes 1.4 s.
