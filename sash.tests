@@ -287,3 +287,18 @@ test "on rolling hills, a pack doesn't drain a careful runner, or leave them slo
     expect run.time_ms <= time_alone_ms(leg, runners[team])
   }
 }
+
+test "a runner who takes the sash just behind a slower one, in a headwind, doesn't lose by it" {
+  (headwind_mm_per_s, slower_pace, reserve_m) =
+    each((5_000, 184_000, 50), (5_000, 184_000, 0), (8_000, 185_000, 280))
+  windy = Leg { stretches: [Stretch { length_m: 20_000, headwind_mm_per_s }] }
+  faster = Runner { pace_ms_per_km: 180_000, reserve_m }
+  slower = Runner { pace_ms_per_km: slower_pace, reserve_m }
+  teams = [
+    Team { lineup: team_of([181]).lineup + [faster] },
+    Team { lineup: team_of([180]).lineup + [slower] },
+  ]
+
+  time_ms = run_race([kilometre(), windy], teams)[1].runs[0].time_ms
+  expect time_ms * 1_000 <= time_alone_ms(windy, faster) * 1_005
+}
