@@ -190,6 +190,47 @@ test "a much faster runner goes straight past" {
   expect runs[1].time_ms == 1_000_000
 }
 
+type UsualPace = Int where 160_000 <= it <= 260_000
+type UsualReserve = Int where 0 <= it <= 400
+type UsualWind = Int where -8_000 <= it <= 8_000
+type SharedLength = Int where 3_000 <= it <= 21_000
+type PaceGap = Int where -9_000 <= it <= 9_000
+type StartGap = Int where 0 <= it <= 8_000
+
+// They're drawn close in pace and in start, since otherwise they'd seldom meet.
+test "of any two on a flat leg, the one who's faster alone loses at most 0.5%, unless they're bold" (
+  length_m: SharedLength,
+  headwind_mm_per_s: UsualWind,
+  pace: UsualPace,
+  pace_gap: PaceGap,
+  start_gap_ms: StartGap,
+  drawn: [(UsualReserve, runner.Temperament); 2],
+) {
+  road = Road([Stretch { length_m, headwind_mm_per_s }])
+  paces = [pace, (pace + pace_gap).clamp(160_000, 260_000)]
+  pair = List.filled_by(2, at => {
+    Runner { pace_ms_per_km: paces[at], reserve_m: drawn[at].0, temperament: drawn[at].1 }
+  })
+
+  alone_ms = pair.map(who => run_alone(road, who).time_ms)
+  faster = if alone_ms[0] <= alone_ms[1] { 0 } else { 1 }
+  if pair[faster].temperament is :bold { return }
+
+  runs = run_together(road, [(pair[faster], start_gap_ms), (pair[1 - faster], 0)])
+  expect runs[0].time_ms * 1_000 <= alone_ms[faster] * 1_005
+}
+
+test "the same holds just behind anyone a little slower, whether the reserve is none or too much" {
+  (length_m, headwind_mm_per_s) = each((3_000, 0), (3_000, 8_000), (12_000, 4_000))
+  road = Road([Stretch { length_m, headwind_mm_per_s }])
+  who = runner_at(180, each(0, 50, 280, 400))
+  alone_ms = run_alone(road, who).time_ms
+  for pace_gap in [600, 1_200, 2_500, 5_000] {
+    slower = Runner { ..who, pace_ms_per_km: 180_000 + pace_gap }
+    expect run_together(road, [(who, 300), (slower, 0)])[0].time_ms * 1_000 <= alone_ms * 1_005
+  }
+}
+
 // Returns the run of someone who starts some seconds behind a runner who is just as good.
 fn run_behind(seconds: Int, temperament: runner.Temperament, length_m: Int = 10_000) -> Run {
   who = Runner { ..runner_at(180, 250), temperament }

@@ -95,6 +95,14 @@ pub fn choose_plan(situation: Situation, ahead: [Stride]) -> Plan {
     }
   }
 
+  // Nor is it more than 0.5% below their steady effort, as they might never get that time back.
+  claim if result.move is :sheltering {
+    any speed: Speed {
+      (result.speed - speed).abs() <= 31
+        and situation.path.effort_at(speed, false) * 1_000 >= situation.reserve.steady * 995
+    }
+  }
+
   // Only a bold runner in a pack plans a stride that they can't pay for.
   claim if result.move is :sheltering {
     situation.runner.temperament is :bold
