@@ -143,6 +143,12 @@ test "equal runners who start level fall into a pack, and all beat their time al
   expect moves(runs[1]).has(:own_pace)
 }
 
+test "an equal runner is followed in any headwind, even with no reserve or too much" {
+  road = Road([Stretch { length_m: 1_500, headwind_mm_per_s: each(0..=8) * 1_000 }])
+  who = runner_at(180, each(0, 1_000))
+  expect moves(run_together(road, [(who, 0), (who, 300)])[1]).has(:sheltering)
+}
+
 test "of runners who start level, the faster goes in front, whichever was entered first" {
   runs = run_together(flat(3_000), [182, 181, 180].map(pace => (runner_at(pace, 100), 0)))
   expect runs.map(run => run.splits[0].sheltered_by) == [1, 2, none]

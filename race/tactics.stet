@@ -48,6 +48,9 @@ const least_gap_um = 1 * um_per_m
 const most_gap_um = 2 * um_per_m
 const nudge = 30
 
+// Speeds are rounded down, so that of an equal runner can take this much less than the budget.
+const rounding = 2
+
 // A chaser runs at this share of the target's speed.
 const chase_percent = 103
 
@@ -148,6 +151,11 @@ pub fn struggle_on(path: Path, reserve: Reserve) -> Plan {
 // Returns the nearest runner in sight who isn't better passed. Shelter makes up for some slowness:
 // a third of what it saves, since a reserve takes back only part of a saving.
 fn Situation.worth_following(self, ahead: [Stride]) -> Target? {
+  // Lost ground can only be won back with reserve that goes unspent now, and that there's room to
+  // spend later. What's saved below the steady effort doesn't count, as a full reserve loses it.
+  budget = @budget()
+  most_to_make_up = min(budget - @reserve.steady, @sprint() - budget)
+
   for other in reverse ahead {
     gap_um = other.motion.position_at(@unchanged.start_ms) - @unchanged.from_um
     if gap_um > sight_um { break }
@@ -156,7 +164,8 @@ fn Situation.worth_following(self, ahead: [Stride]) -> Target? {
     path = Path(@runner, @road, other.motion)
     in_the_open = path.effort_at(speed, false)
     in_shelter = path.effort_at(speed, true)
-    if in_the_open + (in_the_open - in_shelter) / 3 >= @budget() {
+    made_up = min((in_the_open - in_shelter) / 3, most_to_make_up)
+    if in_the_open + made_up + rounding >= budget {
       return Target {
         gap_um,
         motion: other.motion,

@@ -148,11 +148,22 @@ test "a runner who has let a pack go is dropping back until it's 20 m away" {
     == [:dropping_back, :own_pace]
 }
 
+// Returns what the slowest runner who is worth following would cost in the open.
+fn slowest_followed(own: Situation) -> Effort {
+  var speed = 4_900
+  while choose_plan(own, [other_at(1_500_000, speed)]).move is :own_pace { speed += 1 }
+  own.path.effort_at(speed, false)
+}
+
 test "a slower runner is worth following if a third of the shelter makes up for it" {
-  // In the open these take 5,167 and 5,168, and shelter saves 122. The plan is 5,208.
-  own = at_start(:balanced, 0)
-  expect [4_964, 4_965].map(speed => choose_plan(own, [other_at(1_500_000, speed)]).move)
-    == [:own_pace, :sheltering]
+  // The plan is 5,333, and shelter saves 131. Another 2 is allowed for rounding.
+  expect slowest_followed(at_start(:balanced, 280)) == 5_288
+}
+
+test "nobody takes a pace below their steady effort, or gives up ground that they can't win back" {
+  // These plan 5,208, 5,225 and their limit of 5,989.
+  expect [0, 40, 10_000].map(reserve_m => slowest_followed(at_start(:balanced, reserve_m)))
+    == [5_206, 5_206, 5_987]
 }
 
 test "a runner who reaches a climb first is chased just as hard as on the flat" {
