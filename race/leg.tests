@@ -94,6 +94,12 @@ test "a lone runner spends the reserve evenly, and kicks with the last of it" {
   expect 2_000_000 - 56_000 < run.time_ms < 2_000_000 - 45_000
 }
 
+test "on a short leg, a lone runner spends a large reserve, or runs at the limit all the way" {
+  run = run_alone(flat(3_000), runner_at(180, 400))
+  expect run.splits[2].reserve_mm < 10_000 and run.time_ms < 482_000
+  expect 158_705 <= run_alone(flat(1_000), runner_at(180, 200)).time_ms <= 159_205
+}
+
 test "a huge reserve buys no more than a sprint" {
   expect run_alone(flat(1_000), runner_at(200, 10_000)).time_ms
     == run_alone(flat(1_000), runner_at(200, 1_000)).time_ms

@@ -34,6 +34,15 @@ test "the fastest runner on the first leg needn't be picked for it" {
   ]
 }
 
+test "on a short leg, a large reserve beats a faster pace" {
+  squad = [
+    Runner { pace_ms_per_km: 172_000, reserve_m: 200 },
+    Runner { pace_ms_per_km: 180_000, reserve_m: 400 },
+  ]
+
+  expect names(shortlist([flat(3_000)], squad, 2, [])) == ["B", "A"]
+}
+
 test "ties go by squad position on the first leg, and then on the second" {
   picks = shortlist([flat(1_000), flat(1_000)], runners_of([200, 200, 200]), 4, [])
   expect names(picks) == ["AB", "AC", "BA", "BC"]
