@@ -100,6 +100,40 @@ test "on a short leg, a lone runner spends a large reserve, or runs at the limit
   expect 158_705 <= run_alone(flat(1_000), runner_at(180, 200)).time_ms <= 159_205
 }
 
+type UsualPace = Int where 160_000 <= it <= 260_000
+type UsualReserve = Int where 0 <= it <= 400
+type UsualWind = Int where -8_000 <= it <= 8_000
+type UsualGrade = Int where -65 <= it <= 65
+type UsualLength = Int where 1_000 <= it <= 21_000
+
+fn expect_nothing_wasted(stretch: Stretch, who: Runner) {
+  limit = effort.steady_effort(who) * 115 / 100
+  var speed = 1
+  while Ground(who, stretch).effort_at(speed + 1, false) <= limit { speed += 1 }
+
+  run = run_alone(Road([stretch]), who)
+  left_mm = run.splits[run.splits.size - 1].reserve_mm
+  expect left_mm < 10_000 or run.time_ms <= stretch.length_m * 1_000_000 / speed + 500
+}
+
+test "on any even road, a lone runner has under 10 m left, or is within 0.5 s of the limit's time" (
+  length_m: UsualLength,
+  grade_m_per_km: UsualGrade,
+  headwind_mm_per_s: UsualWind,
+  pace_ms_per_km: UsualPace,
+  reserve_m: UsualReserve,
+  drawn: Runner,
+) {
+  stretch = Stretch { length_m, grade_m_per_km, headwind_mm_per_s }
+  expect_nothing_wasted(stretch, Runner { ..drawn, pace_ms_per_km, reserve_m })
+}
+
+test "the same holds on the easiest and the hardest of those roads, when the leg is short" {
+  (grade_m_per_km, headwind_mm_per_s) = each((-65, -8_000), (65, 8_000))
+  stretch = Stretch { length_m: each(1_000, 2_000, 4_000), grade_m_per_km, headwind_mm_per_s }
+  expect_nothing_wasted(stretch, runner_at(each(160, 260), each(100, 200, 300, 400)))
+}
+
 test "a huge reserve buys no more than a sprint" {
   expect run_alone(flat(1_000), runner_at(200, 10_000)).time_ms
     == run_alone(flat(1_000), runner_at(200, 1_000)).time_ms
@@ -202,9 +236,6 @@ test "a much faster runner goes straight past" {
   expect runs[1].time_ms == 1_000_000
 }
 
-type UsualPace = Int where 160_000 <= it <= 260_000
-type UsualReserve = Int where 0 <= it <= 400
-type UsualWind = Int where -8_000 <= it <= 8_000
 type SharedLength = Int where 3_000 <= it <= 21_000
 type PaceGap = Int where -9_000 <= it <= 9_000
 type StartGap = Int where 0 <= it <= 8_000
