@@ -33,6 +33,7 @@
 - Running below the steady effort restores half of what it saves. A runner who has blown up loses what little was left, gets nothing back, and runs at 93% of their steady effort.
 - A follower slows for a hill or a headwind on reaching it, and not when the runner in front does. So a pack bunches on a climb, and stretches on a descent.
 - A runner who is kicking takes no notice of a pack. Nobody plans more than 115% of their steady effort, however much reserve they have, so some may be left at the line. A follower who is closing a gap, or isn't yet in shelter, can pay more than planned.
+- A follower who has saved more than the kick can spend pulls out before it, if the pack is too slow to use the rest.
 - A split's move is what the runner means to do, and its `sheltered_by` is what they get, so either can show shelter without the other.
 - A single race ignores spreads, even those that a trial would refuse.
 

@@ -10,7 +10,7 @@ Build the crate, and run the coach's program in hosts/rust:
     cargo run -- Fujita Hara Ito Aoki Endo    # races that lineup
     cargo run -- --best                       # shortlists ten lineups, and tries them over 100 days
 
-In the first race Aoki hangs on to the leaders too long and blows up, and Shiokaze, sent off early twice, crosses the line fifth but places seventh. Each race ends with its official sheet. `--best` runs a thousand races, which takes about half a minute.
+In the first race Aoki hangs on to the leaders too long and blows up, and Shiokaze, sent off early twice, crosses the line fifth but places sixth. Each race ends with its official sheet. `--best` runs a thousand races, which takes about half a minute.
 
 ## Call it
 Add `stet_sash = { path = "dist/rust" }` to your dependencies. `run_race` runs one race.
@@ -120,7 +120,7 @@ A squad has up to 20 runners, a shortlist or a trial up to 100 lineups, and a tr
 A shortlist of 100 from 20 runners, for ten 21 km legs, takes under a second. A trial runs one whole race for each lineup and day, one after another, so the largest takes as long as 100,000 races.
 
 ## How runners race
-- A runner can hold their pace for ever. Anything harder comes out of the **reserve**, which a lone runner spreads over the leg, keeping a little for a kick in the last 400 m.
+- A runner can hold their pace for ever. Anything harder comes out of the **reserve**, which a lone runner spreads over the leg, keeping some for a kick in the last 400 m, but no more than that can spend.
 - **Shelter** cuts the drag of the air by 60%. That's worth about 5 seconds a kilometre on a still day, and more in a headwind. A runner goes past anyone who's too slow for them, and sits behind the nearest who isn't, if they can afford the pace.
 - A runner **chases** someone up to 100 m ahead, if they can afford both to get there and to stay.
 - **Temperament** sets the risk. A patient runner drops back as soon as a pack costs more than planned, and a balanced one overspends a little. A bold one hangs on until the reserve is empty, and then **blows up** for the rest of the leg.

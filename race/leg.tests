@@ -340,7 +340,11 @@ test "a change of slope doesn't by itself shake anyone out of a pack" {
   }))
 
   runs = run_together(road, [180, 185, 185, 185].map(pace => (runner_at(pace, 250), 0)))
-  for run in runs[1..] { expect moves(run) == [:sheltering, :kicking] }
+  for run in runs[1..] {
+    // In the last 100 m before the kick, they may pull out to spend what the kick couldn't.
+    expect run.spells[0].move == :sheltering and run.spells[1].from_m > 4_500
+    expect moves(run).last() == :kicking and not moves(run).has(:dropping_back)
+  }
 }
 
 // Averages the effort over the metres that a motion covers. The last stretch goes on past the line.

@@ -33,6 +33,10 @@ const kick_um = 400 * um_per_m
 // to kick with.
 const held_back_um = 1_200 * um_per_m
 
+// But they keep no more than a sprint of this length would spend. It's short of the whole kick, so
+// that the budget rises smoothly into that, and doesn't swing about in the last strides before it.
+const final_sprint_um = 350 * um_per_m
+
 // Nobody plans to work harder than this share of their steady effort, however much they have left.
 const sprint_percent = 115
 
@@ -238,11 +242,23 @@ fn Situation.sprint(self) -> Effort { @reserve.steady * sprint_percent / 100 }
 
 fn Situation.budget(self) -> Effort { @budget_for(@reserve.left_um, @remaining_um) }
 
-// Returns the effort that would spread a reserve evenly over the rest of the leg.
+// Returns the effort that would spread a reserve evenly over the rest of the leg, less what's kept
+// for the kick.
 fn Situation.budget_for(self, reserve_um: Int, remaining_um: Int) -> Effort {
-  distance_um = if remaining_um <= kick_um { remaining_um } else { remaining_um + held_back_um }
+  extra = if remaining_um <= kick_um {
+    reserve_um / @time_for(remaining_um)
+  } else {
+    most_kept_um = (@sprint() - @reserve.steady) * @time_for(final_sprint_um)
+    max(
+      reserve_um / @time_for(remaining_um + held_back_um),
+      (reserve_um - most_kept_um) / @time_for(remaining_um - final_sprint_um),
+    )
+  }
 
-  // Even the last stride lasts a whole tick, and has to be paid for.
-  time_ms = max(distance_um / @unchanged.speed, tick_ms)
-  min(@reserve.steady + reserve_um / time_ms, @sprint())
+  min(@reserve.steady + extra, @sprint())
+}
+
+// Even the last stride lasts a whole tick, and has to be paid for.
+fn Situation.time_for(self, distance_um: Int) -> Int {
+  max(distance_um / @unchanged.speed, tick_ms)
 }

@@ -28,9 +28,9 @@ test "the fastest runner on the first leg needn't be picked for it" {
   ]
 
   expect shortlist(legs, squad, 3, []) == [
-    Pick { lineup: [1, 0], paper_time_ms: 1_868_299 },
-    Pick { lineup: [2, 0], paper_time_ms: 1_906_456 },
-    Pick { lineup: [0, 1], paper_time_ms: 1_947_440 },
+    Pick { lineup: [1, 0], paper_time_ms: 1_866_759 },
+    Pick { lineup: [2, 0], paper_time_ms: 1_904_749 },
+    Pick { lineup: [0, 1], paper_time_ms: 1_946_049 },
   ]
 }
 

@@ -96,14 +96,14 @@ fn shows_where_a_runner_blew_up() {
 }
 
 #[test]
-fn shiokaze_is_sent_off_twice_and_crosses_the_line_fifth_but_places_seventh() {
+fn shiokaze_is_sent_off_twice_and_crosses_the_line_fifth_but_places_sixth() {
     let report = coach(&[]).unwrap();
     assert_eq!(report.matches("Shiokaze is sent off").count(), 2);
 
     let (legs, _) = report.split_once("Official results\n").unwrap();
     let final_row = legs.lines().rfind(|line| line.contains("Shiokaze")).unwrap();
     let words: Vec<_> = final_row.split_whitespace().collect();
-    assert_eq!(words[..3], ["7", "5", "Shiokaze"]);
+    assert_eq!(words[..3], ["6", "5", "Shiokaze"]);
 }
 
 /// This is a record of what the library does, and not of what's right. It notices a change to the
