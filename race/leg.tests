@@ -307,6 +307,17 @@ test "nobody chases a runner whose pace they couldn't hold" {
   expect moves(runs[1]) == [:own_pace, :kicking]
 }
 
+// The steps are small enough to land on each pace at which one move gives way to another.
+test "on an even road, nobody keeps changing their mind, whatever the pace of the runner ahead" {
+  road = Road([Stretch { length_m: 5_000, headwind_mm_per_s: each(-3_000, 0, 5_000) }])
+  who = Runner { ..runner_at(180, 250), temperament: each(runner.Temperament.all) }
+  start_ms = each(300, 3_000)
+  for pace_ms_per_km in 172_000..186_000 by 250 {
+    runs = run_together(road, [(Runner { pace_ms_per_km, reserve_m: 250 }, 0), (who, start_ms)])
+    expect runs.all(run => run.spells.size <= 10)
+  }
+}
+
 // Returns the run of someone who starts level with a runner of three minutes a kilometre.
 fn run_with_star(seconds_per_km: Int, temperament: runner.Temperament) -> Run {
   who = Runner { ..runner_at(seconds_per_km, 250), temperament }

@@ -123,6 +123,32 @@ fn no_run_has_over_thirty_spells() {
     expect_few_spells(&[1, 2, 0, 4, 6]); // Endo Fujita Aoki Ito Mori
 }
 
+/// Tries every `step`th of the 6,720 lineups.
+fn expect_few_spells_in_lineups(step: usize) {
+    let size = meet::roster().len();
+    let mut lineups = vec![vec![]];
+    for _ in meet::LEG_NAMES {
+        let longer = |lineup: Vec<usize>| -> Vec<_> {
+            let free = (0..size).filter(|at| !lineup.contains(at));
+            free.map(|at| [&lineup[..], &[at]].concat()).collect()
+        };
+        lineups = lineups.into_iter().flat_map(longer).collect();
+    }
+    assert_eq!(lineups.len(), 6720);
+    lineups.iter().step_by(step).for_each(|lineup| expect_few_spells(lineup));
+}
+
+#[test]
+fn no_run_has_over_thirty_spells_in_a_sample_of_lineups() {
+    expect_few_spells_in_lineups(19);
+}
+
+#[test]
+#[ignore = "it takes minutes, so slow/lineups.sh runs it"]
+fn no_run_has_over_thirty_spells_in_any_lineup() {
+    expect_few_spells_in_lineups(1);
+}
+
 /// This is a record of what the library does, and not of what's right. It notices a change to the
 /// tactics that breaks no rule. If that's meant, save the new output of `cargo run` over it.
 #[test]
