@@ -28,7 +28,8 @@
 - Of runners who start level, the one with the faster pace goes in front. If their paces are equal, the team that was entered first does.
 - Teams with equal times share a place, and the next place is skipped. They're listed in their order of entry.
 - Runners decide afresh each second, and look only at the nearest runner who isn't too slow. So a faster runner who comes past can shake someone out of a pack, or tempt a bold one into blowing up.
-- A slower runner is worth following only if a third of the shelter makes up for it, and the lost ground can be won back. So nobody takes a pace below their steady effort, and a runner who has more reserve than they can spend goes past anyone slower.
+- A slower runner is worth following only if a third of the shelter makes up for it, and the lost ground can be won back. So nobody takes up a pace below their steady effort, and a runner who has more reserve than they can spend goes past anyone slower.
+- A runner stays with the one whom they're following or chasing until that pace is a further 0.4% of their steady effort too slow. One who is dropping back needs 1% to spare before they rejoin or chase.
 - A tailwind can cancel the drag of the air, but doesn't push. A descent steeper than 15% helps less and less.
 - Running below the steady effort restores half of what it saves. A runner who has blown up loses what little was left, gets nothing back, and runs at 93% of their steady effort.
 - A follower slows for a hill or a headwind on reaching it, and not when the runner in front does. So a pack bunches on a climb, and stretches on a descent.

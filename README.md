@@ -124,6 +124,7 @@ A shortlist of 100 from 20 runners, for ten 21 km legs, takes under a second. A 
 - **Shelter** cuts the drag of the air by 60%. That's worth about 5 seconds a kilometre on a still day, and more in a headwind. A runner goes past anyone who's too slow for them, and sits behind the nearest who isn't, if they can afford the pace.
 - A runner **chases** someone up to 100 m ahead, if they can afford both to get there and to stay.
 - **Temperament** sets the risk. A patient runner drops back as soon as a pack costs more than planned, and a balanced one overspends a little. A bold one hangs on until the reserve is empty, and then **blows up** for the rest of the leg.
+- A runner needs a clear reason to **change their mind**, so a run has few spells: never over 30 in the coach's race, whatever his lineup. A road whose slope changes every few metres can give many more.
 
 The numbers are plausible, but they aren't fitted to real races.
 
@@ -189,3 +190,4 @@ In every trial:
 | selection/ | The shortlist (shortlist, search), the trial (days, trial), and what both refuse (refusal) |
 | selection/rules.stet, selection/search_proof.stet | What the proofs mean by a good request, and why the search misses no better lineup |
 | hosts/rust/ | The coach's program, and the tests in Rust, which test/hosts.sh runs |
+| slow/lineups.sh | A test of all 6,720 of the coach's lineups, which takes too long for the gate |

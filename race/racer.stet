@@ -19,6 +19,7 @@ pub type Racer {
   pub readonly reserve: Reserve,
   last_speed: Speed,
   last_move: Move = :own_pace,
+  last_target: Size? = none,
 }
   claim @reserve.steady == effort.steady_effort(@runner)
   claim @reserve.capacity_um == @runner.reserve_m * 1_000_000
@@ -81,6 +82,7 @@ pub fn Racer.run(edit self, road: Road, ahead: [Stride], duration_ms: StrideTime
     remaining_um: road.length_um() - @position_um,
     unchanged,
     last_move: @last_move,
+    last_target: @last_target,
   }
 
   var plan = tactics.choose_plan(situation, ahead)
@@ -103,5 +105,6 @@ pub fn Racer.run(edit self, road: Road, ahead: [Stride], duration_ms: StrideTime
   @position_um = motion.to_um()
   @last_speed = motion.speed
   @last_move = plan.move
+  @last_target = plan.target
   Stride { team: @team, motion, move: plan.move, sheltered_by, reserve_um: @reserve.left_um }
 }

@@ -19,13 +19,21 @@ pub data Situation {
   // The next stride, as it would be at the speed of the last one.
   unchanged: Motion,
   last_move: Move,
+  last_target: Size? = none,
 }
 
-pub data Plan { move: Move, speed: Speed }
+// The target is the team of the runner who is being followed or chased.
+pub data Plan { move: Move, speed: Speed, target: Size? = none }
 
 // A runner up the road. Their speed is judged on the road that they're covering, or else a leader
 // who reached each hill first would seem to have attacked or given up.
-data Target { gap_um: Int, motion: Motion, effort_to_match: Effort, effort_to_follow: Effort }
+data Target {
+  team: Size,
+  gap_um: Int,
+  motion: Motion,
+  effort_to_match: Effort,
+  effort_to_follow: Effort,
+}
 
 const kick_um = 400 * um_per_m
 
@@ -54,6 +62,13 @@ const nudge = 30
 
 // Speeds are rounded down, so that of an equal runner can take this much less than the budget.
 const rounding = 2
+
+// Each move shifts the budget that the next is judged by, so a runner at the edge of a decision
+// would reverse it every second, but for these margins. They're in thousandths of the steady
+// effort: how much slower a target may get before they're given up, and how much a runner who is
+// dropping back needs to spare before they go back.
+const keeping_margin = 4
+const rejoining_margin = 10
 
 // A chaser runs at this share of the target's speed.
 const chase_percent = 103
@@ -169,8 +184,10 @@ fn Situation.worth_following(self, ahead: [Stride]) -> Target? {
     in_the_open = path.effort_at(speed, false)
     in_shelter = path.effort_at(speed, true)
     made_up = min((in_the_open - in_shelter) / 3, most_to_make_up)
-    if in_the_open + made_up + rounding >= budget {
+    margin = if other.team == @last_target { @thousandths(keeping_margin) } else { rounding }
+    if in_the_open + made_up + margin >= budget {
       return Target {
+        team: other.team,
         gap_um,
         motion: other.motion,
         effort_to_match: in_the_open,
@@ -186,7 +203,7 @@ fn Situation.worth_following(self, ahead: [Stride]) -> Target? {
 fn Situation.follow(self, target: Target, ahead: [Stride]) -> Plan? {
   // A follower slows for a hill on reaching it, and not when the target does.
   matched = @path.speed_for(target.effort_to_match)
-  if @path.effort_at(matched, true) > @limit_in_pack() { return none }
+  if @path.effort_at(matched, true) + @spare_needed(target) > @limit_in_pack() { return none }
 
   gap_um = target.gap_um
   change = if gap_um < least_gap_um { -nudge } else if gap_um > most_gap_um { nudge } else { 0 }
@@ -195,7 +212,14 @@ fn Situation.follow(self, target: Target, ahead: [Stride]) -> Plan? {
   would_blow_up = not @can_pay(@effort_at(speed, ahead))
   if would_blow_up and @runner.temperament is not :bold { return none }
 
-  Plan { move: :sheltering, speed }
+  Plan { move: :sheltering, speed, target: target.team }
+}
+
+// Returns the effort that the runner has to have in hand to go with the target. They need none for
+// one whom they'd gain on anyway.
+fn Situation.spare_needed(self, target: Target) -> Effort {
+  is_rejoining = @last_move is :dropping_back and target.effort_to_match >= @budget()
+  if is_rejoining { @thousandths(rejoining_margin) } else { 0 }
 }
 
 // Returns the hardest effort that the runner will make to stay in a pack.
@@ -206,7 +230,7 @@ fn Situation.limit_in_pack(self) -> Effort {
   // Once in a pack, a bold runner takes no account of what they've already spent.
   is_stubborn = @runner.temperament is :bold and @last_move is :sheltering
   budget = if is_stubborn { @budget_for(@reserve.capacity_um, @remaining_um) } else { @budget() }
-  min(budget + @reserve.steady * daring(@runner.temperament) / 1_000, @sprint())
+  min(budget + @thousandths(daring(@runner.temperament)), @sprint())
 }
 
 // Returns a plan to bridge to the target, or none if that isn't needed or wouldn't pay.
@@ -223,9 +247,11 @@ fn Situation.chase(self, target: Target) -> Plan? {
   remaining_um = @remaining_um - speed * time_ms
   reserve_um = @reserve.left_um - (work - @reserve.steady) * time_ms
   if remaining_um <= kick_um or reserve_um < 0 { return none }
-  if target.effort_to_follow > @budget_for(reserve_um, remaining_um) { return none }
 
-  Plan { move: :chasing, speed: @path.speed_for(work) }
+  effort_to_stay = target.effort_to_follow + @spare_needed(target)
+  if effort_to_stay > @budget_for(reserve_um, remaining_um) { return none }
+
+  Plan { move: :chasing, speed: @path.speed_for(work), target: target.team }
 }
 
 // Returns what the next stride would cost at this speed, in whatever shelter it would have.
@@ -237,6 +263,8 @@ pub fn Situation.effort_at(self, speed: Speed, ahead: [Stride]) -> Effort {
 fn Situation.can_pay(self, work: Effort) -> Bool { @reserve.can_pay(work, @unchanged.duration_ms) }
 
 fn Situation.is_kicking(self) -> Bool { @remaining_um <= kick_um }
+
+fn Situation.thousandths(self, count: Int) -> Effort { @reserve.steady * count / 1_000 }
 
 fn Situation.sprint(self) -> Effort { @reserve.steady * sprint_percent / 100 }
 

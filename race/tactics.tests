@@ -79,7 +79,7 @@ test "a follower changes speed for a hill on reaching it, and not when the leade
 
   // That metre costs a fifth more, which loses them nearly 200 mm.
   expect choose_plan(Situation { ..own, road, path }, [other_at(1_500_000, 5_000)])
-    == Plan { move: :sheltering, speed: 4_822 }
+    == Plan { move: :sheltering, speed: 4_822, target: 1 }
 }
 
 test "only a bold runner follows a pack into a second that they can't pay for" {
@@ -164,6 +164,24 @@ test "nobody takes a pace below their steady effort, or gives up ground that the
   // These plan 5,208, 5,225 and their limit of 5,989.
   expect [0, 40, 10_000].map(reserve_m => slowest_followed(at_start(:balanced, reserve_m)))
     == [5_206, 5_206, 5_987]
+}
+
+test "a runner puts up with 0.4% less from the one whom they're already with, and from no other" {
+  own = Situation { ..at_start(:balanced, 0), last_move: :sheltering }
+  expect [1, 2].map(team => slowest_followed(Situation { ..own, last_target: team }))
+    == [5_188, 5_206]
+}
+
+test "a runner who is dropping back needs 1% to spare, to rejoin a pack or to chase it" {
+  // In shelter these take 5,281 and 5,282, and the plan is 5,333.
+  own = at_start(:patient, 280)
+  dropped = Situation { ..own, last_move: :dropping_back }
+  expect [5_188, 5_189].map(speed => choose_plan(dropped, [other_at(1_500_000, speed)]).move)
+    == [:sheltering, :dropping_back]
+
+  up_the_road = [other_at(4_000_000, 5_200)]
+  expect [own, dropped].map(each_one => choose_plan(each_one, up_the_road).move)
+    == [:chasing, :dropping_back]
 }
 
 test "a runner who reaches a climb first is chased just as hard as on the flat" {
