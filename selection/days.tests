@@ -1,4 +1,4 @@
-import ./cases { runners_of, steady_trial, trio, two_legs, varied_trial }
+import ./cases { flat, runners_of, steady_trial, trio, two_legs, varied_trial }
 
 fn paces(team: Team) -> List<Int> { team.lineup.map(runner => Int(runner.pace_ms_per_km)) }
 
@@ -27,6 +27,26 @@ test "more days or a longer squad leave a day as it was, and another seed doesn'
     expect replay(Trial { ..trial, days: 200, squad: trial.squad + trio() }, [0, 2], day) == race
     expect every other in 0..50 { replay(Trial { ..trial, seed: 8 }, [0, 2], other) != race }
   }
+}
+
+// Everyone is alike, and every leg is a kilometre.
+fn even_trial(legs: Size, rivals: Size, squad: Size) -> Trial {
+  runner = Runner { pace_ms_per_km: 180_000, reserve_m: 250, form_spread_ms_per_km: 5_000 }
+  Trial {
+    legs: List.filled(legs, flat(1_000)),
+    squad: List.filled(squad, runner),
+    rivals: List.filled(rivals, Team { lineup: List.filled(legs, runner) }),
+    days: 1,
+    seed: 7,
+    target_place: 1,
+  }
+}
+
+test "a third leg leaves everyone's form on the first two as it was" {
+  two = replay(even_trial(legs: 2, rivals: 2, squad: 3), [0, 1], 0)
+  three = replay(even_trial(legs: 3, rivals: 2, squad: 3), [0, 1, 2], 0)
+  expect paces(two.teams[0]) == [182_006, 177_830]
+  expect three.teams.map(team => paces(team)[..2].map(pace => pace)) == two.teams.map(paces)
 }
 
 test "a leg's wind changes by the same amount on all of its stretches, and nothing else changes" {
