@@ -101,6 +101,54 @@ pub proof fn lineups_meet_the_same_days(
   }
 }
 
+// Whatever else two trials differ in, such as their numbers of legs and rivals, a draw is the same
+// in both if it has the same seed, day, spread and owner.
+pub proof fn draws_depend_on_nothing_else(
+  one: Trial,
+  other: Trial,
+  ours: [Size],
+  theirs: [Size],
+  day: Int,
+  rival: Size,
+  leg: Size,
+) {
+  require one.seed == other.seed and leg < min(one.legs.size, other.legs.size)
+  claim if replay(one, ours, day) returns a {
+    if replay(other, theirs, day) returns b {
+      (if one.wind_spread_mm_per_s == other.wind_spread_mm_per_s {
+        wind_change(a.legs[leg], one.legs[leg]) == wind_change(b.legs[leg], other.legs[leg])
+      })
+        and (if ours[leg] == theirs[leg] {
+          has_same_change(
+            a.teams[0].lineup[leg],
+            one.squad[ours[leg]],
+            b.teams[0].lineup[leg],
+            other.squad[theirs[leg]],
+          )
+        })
+        and (if rival < min(one.rivals.size, other.rivals.size) {
+          has_same_change(
+            a.teams[1 + rival].lineup[leg],
+            one.rivals[rival].lineup[leg],
+            b.teams[1 + rival].lineup[leg],
+            other.rivals[rival].lineup[leg],
+          )
+        })
+    }
+  }
+}
+
+spec fn wind_change(leg: Leg, usual: Leg) -> Int {
+  (leg.stretches.first()?.headwind_mm_per_s else 0)
+    - (usual.stretches.first()?.headwind_mm_per_s else 0)
+}
+
+spec fn has_same_change(a: Runner, usual_a: Runner, b: Runner, usual_b: Runner) -> Bool {
+  if usual_a.form_spread_ms_per_km == usual_b.form_spread_ms_per_km {
+    a.pace_ms_per_km - usual_a.pace_ms_per_km == b.pace_ms_per_km - usual_b.pace_ms_per_km
+  }
+}
+
 pub fn Trial.race_on(self, day: Int, lineup: [Size]) -> Race {
   var race = Race { legs: @legs_on(day), teams: @rivals_on(day) }
   race.teams.insert(0, Team { lineup: lineup.map(runner => @runner_on(day, runner)) })

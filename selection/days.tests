@@ -49,6 +49,49 @@ test "a third leg leaves everyone's form on the first two as it was" {
   expect three.teams.map(team => paces(team)[..2].map(pace => pace)) == two.teams.map(paces)
 }
 
+// Returns the changes to a day's winds, and then to each team's paces, all by leg.
+fn changes_on(even: Trial, day: Int) -> List<List<Int>> {
+  trial = Trial { ..even, days: 1_000, wind_spread_mm_per_s: 5_000 }
+  race = replay(trial, List<Size>.filled_by(trial.legs.size, leg => leg), day)
+  [race.legs.map(leg => Int(leg.stretches[0].headwind_mm_per_s))]
+    + race.teams.map(team => paces(team).map(pace => pace - 180_000))
+}
+
+type AnyLegCount = Int where 1 <= it <= 20
+type AnyRivalCount = Int where 0 <= it <= 25
+type AnyDay = Int where 0 <= it < 1_000
+
+test "any trial's draws are the first of those that it would have with more legs and rivals" (
+  legs: AnyLegCount,
+  rivals: AnyRivalCount,
+  seed: u64,
+  day: AnyDay,
+) {
+  small = changes_on(Trial { ..even_trial(legs, rivals, squad: legs), seed }, day)
+  large = changes_on(Trial { ..even_trial(legs: 20, rivals: 25, squad: 20), seed }, day)
+  for at, changes in small { expect changes == large[at][..legs] }
+}
+
+test "no run of ten days' changes comes twice, in the same draw or in another" {
+  trial = even_trial(legs: each(3, 20), rivals: 2, squad: 20)
+  days = List.filled_by(1_000, day => changes_on(trial, day).flat_map(changes => changes))
+
+  var seen = Set<List<Int>>()
+  for at in 0..days[0].size {
+    for first in 0..=990 {
+      seen.add(days[first..first + 10].map(changes => changes[at]))
+    }
+  }
+
+  expect seen.size == 4 * trial.legs.size * 991
+}
+
+// A coach may have kept a seed, so these mustn't change.
+test "the winds and the squad's form are the ones on record" {
+  expect changes_on(even_trial(legs: 3, rivals: 0, squad: 3), 999)
+    == [[-1_735, 1_677, 2_399], [4_122, -1_941, -1_315]]
+}
+
 test "a leg's wind changes by the same amount on all of its stretches, and nothing else changes" {
   var trial = varied_trial()
   trial.legs[1].stretches.push(Stretch { length_m: 70, grade_m_per_km: 9, headwind_mm_per_s: -500 })
