@@ -14,6 +14,7 @@
 8. Every figure of a trial is true of the races that the coach can replay, by true standings.
 9. No shortlist uses a runner twice in a lineup, breaks the coach's conditions, or leaves out a better lineup.
 10. Every official time is less than a second from the exact time that it stands for.
+11. A draw depends only on the seed, the day, its own spread and whose it is, and no two draws are tied to each other on any of a trial's days.
 
 ## Other rules
 ### A race
@@ -52,7 +53,7 @@
 - A runner can be fixed to a leg, or barred from any. A condition may be repeated. If the conditions leave no lineup, the refusal names the first leg that can't be filled along with those before it.
 - A trial races each of 1 to 100 lineups separately, entered first, on each of 1 to 1,000 days. The same lineup may be given twice, and the target place may be lower than last. A shared place meets the target.
 - Each day, every runner's pace moves by a whole number drawn evenly from minus to plus their spread. Each leg has one such draw for the wind, which is added to all of its stretches.
-- A draw depends only on the seed, the day, its own spread and whose it is: a squad position, a rival's position and leg, or a leg. So more days, or another runner at the end of the squad, leave the other draws as they were.
+- A draw belongs to a squad position, a rival's position and leg, or a leg. So more days, or a runner, a leg or a rival added at the end, leave the other draws as they were.
 - A mean time is rounded to the nearest millisecond, halves up.
 - Lineups are ranked by most days on target, then least total time, then the coach's order. A day on which a lineup has the same time as the top one counts as neither faster nor slower.
 - A shortlist and a trial both refuse a spread that's negative or could take a pace or a wind out of its range, even for a runner who is in no lineup.

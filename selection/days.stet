@@ -7,6 +7,7 @@ import ../race/runner { Runner }
 import ../sash { Leg, Team }
 import ./refusal { Refusal, check_course_and_squad, has_good_spread, most_days }
 import ./rules { is_lineup, is_trial }
+import ./search { most_runners }
 
 // What lineups are tried against.
 pub data Trial {
@@ -157,22 +158,21 @@ pub fn Trial.race_on(self, day: Int, lineup: [Size]) -> Race {
 
 fn Trial.runner_on(self, day: Int, position: Size) -> Runner {
   runner = @squad[position]
-  in_form(runner, draw(@seed, day, :squad, position, runner.form_spread_ms_per_km))
+  in_form(runner, draw(@seed, day, :squad(position), runner.form_spread_ms_per_km))
 }
 
 fn Trial.rivals_on(self, day: Int) -> List<Team> {
   List.filled_by(@rivals.size, rival => Team {
     lineup: List.filled_by(@legs.size, leg => {
       runner = @rivals[rival].lineup[leg]
-      position = rival * @legs.size + leg
-      in_form(runner, draw(@seed, day, :rivals, position, runner.form_spread_ms_per_km))
+      in_form(runner, draw(@seed, day, :rival(rival, leg), runner.form_spread_ms_per_km))
     }),
   })
 }
 
 fn Trial.legs_on(self, day: Int) -> List<Leg> {
   List.filled_by(@legs.size, leg => {
-    in_wind(@legs[leg], draw(@seed, day, :wind, leg, @wind_spread_mm_per_s))
+    in_wind(@legs[leg], draw(@seed, day, :wind(leg), @wind_spread_mm_per_s))
   })
 }
 
@@ -188,15 +188,39 @@ fn in_wind(leg: Leg, change: Int) -> Leg {
   Leg { stretches, cutoff: leg.cutoff }
 }
 
-type Subject = squad | rivals | wind
+type Day = Int where 0 <= it < most_days
+
+// A course has no more legs than its squad has runners.
+type LegIndex = Int where 0 <= it < most_runners
+
+// Whose a draw is.
+type Owner = squad(position: Size) | rival(rival: Size, leg: LegIndex) | wind(leg: LegIndex)
 
 // Returns a whole number from minus to plus the spread. Every draw has a stream of its own, so that
 // none depends on which others are made.
-fn draw(seed: u64, day: Int, subject: Subject, position: Int, spread: Int) -> Int {
+fn draw(seed: u64, day: Day, owner: Owner, spread: Int) -> Int {
   claim -spread <= result <= spread
 
-  var rng = random.stream(seed, (position * Subject.all.size + Int(subject)) * most_days + day)
+  var rng = random.stream(seed, stream_of(day, owner))
   rng.below(2 * spread + 1) - spread
+}
+
+// The three kinds of owner take turns. Every rival has room for the most legs, and every owner for
+// the most days, so that a trial's own size plays no part.
+fn stream_of(day: Day, owner: Owner) -> Int {
+  turn = match owner {
+    :squad(position) => position * 3
+    :rival(rival, leg) => (rival * most_runners + leg) * 3 + 1
+    :wind(leg) => leg * 3 + 2
+  }
+
+  turn * most_days + day
+}
+
+pub proof fn no_two_draws_share_a_stream(day: Day, owner: Owner, other_day: Day, other: Owner) {
+  claim if stream_of(day, owner) == stream_of(other_day, other) {
+    day == other_day and owner == other
+  }
 }
 
 pub fn Trial.check(self) fails Refusal {
