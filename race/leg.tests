@@ -334,6 +334,15 @@ test "a bold runner who hangs on too long blows up, and loses to a patient one" 
   expect bold.splits[9].elapsed_ms - bold.splits[8].elapsed_ms > 198_000
 }
 
+test "a bold runner with no reserve doesn't blow up at the gun, and races as a balanced one" {
+  races = [runner.Temperament.bold, :balanced].map(temperament => {
+    run_together(flat(10_000), [(Runner { ..runner_at(180), temperament }, 0), (runner_at(178), 0)])
+  })
+
+  expect races[0].all(run => not moves(run).has(:spent))
+  expect races[0] == races[1]
+}
+
 test "when the pack is only just too fast, hanging on pays" {
   expect run_with_star(186, :bold).time_ms < run_with_star(186, :patient).time_ms - 10_000
 }
