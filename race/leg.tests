@@ -447,3 +447,17 @@ test "the same holds for a full field on a long leg, in which every move is made
 
   expect audit(road, entrants).size == stride.Move.all.size
 }
+
+test "in any leg, a bold runner with no reserve races just as a balanced one, and is never spent" (
+  stretches: [AnyStretch; 3],
+  starters: [(AnyRunner, Delay); 4],
+) {
+  road = Road(stretches.map(drawn => drawn.stretch()))
+  field = starters.map(((who, start_ms)) => (who.runner(), Int(start_ms)))
+  races = [runner.Temperament.bold, :balanced].map(temperament => {
+    run_together(road, field + [(Runner { ..runner_at(186), temperament }, field[0].1)])
+  })
+
+  expect not moves(races[0][4]).has(:spent)
+  expect races[0] == races[1]
+}

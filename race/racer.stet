@@ -4,7 +4,7 @@ import ./course { Road }
 import ./effort { Speed }
 import ./path { Path }
 import ./reserve { Reserve }
-import ./rules { Progress, effort_of, is_fair_stride, is_struggling, progress_after }
+import ./rules { Progress, effort_of, is_fair_stride, is_struggling, may_blow_up, progress_after }
 import ./runner { Runner }
 import ./shelter { find_shelter, is_close_ahead }
 import ./stride { Motion, Move, Stride, StrideTime }
@@ -23,7 +23,7 @@ pub type Racer {
 }
   claim @reserve.steady == effort.steady_effort(@runner)
   claim @reserve.capacity_um == @runner.reserve_m * 1_000_000
-  claim if @reserve.is_spent { @runner.temperament is :bold }
+  claim if @reserve.is_spent { may_blow_up(@runner) }
 
 pub spec fn Racer.progress(self) -> Progress {
   Progress {

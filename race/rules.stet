@@ -89,7 +89,7 @@ pub spec fn is_fair_stride(
     and remaining_um > 0
     and 0 <= taken.reserve_um <= runner.reserve_m * 1_000_000
     and if taken.move is :spent {
-      runner.temperament is :bold
+      may_blow_up(runner)
         and taken.reserve_um == 0
         and is_struggling(taken.motion, runner, stretches)
     } else {
@@ -97,6 +97,11 @@ pub spec fn is_fair_stride(
         and is_paid_for(taken, before.reserve_um, runner, stretches)
         and (taken.move is :kicking) == (remaining_um <= 400_000_000)
     }
+}
+
+// Only a bold runner overreaches, and only if they were given a reserve to do it with.
+pub spec fn may_blow_up(runner: Runner) -> Bool {
+  runner.temperament is :bold and runner.reserve_m > 0
 }
 
 // The effort that it takes to run this motion.
@@ -157,7 +162,8 @@ pub spec fn is_struggling(motion: Motion, runner: Runner, stretches: [Stretch]) 
 }
 
 // Whatever the rules above say, a fair leg never shows a coach a run that took no time, a reserve
-// that's overdrawn or overfull, shelter from anyone but a rival, or a careful runner blowing up.
+// that's overdrawn or overfull, shelter from anyone but a rival, or a runner blowing up who is
+// careful or had no reserve.
 pub proof fn fair_legs_are_believable(runs: [Run], runners: [Runner], stretches: [Stretch]) {
   require is_fair_leg(runs, runners, stretches)
   claim runs.size == runners.size
@@ -178,7 +184,7 @@ spec fn is_believable(run: Run, team: Int, runner: Runner, team_count: Int) -> B
   run.time_ms > 0 and every split in run.splits {
     0 <= split.reserve_mm <= runner.reserve_m * 1_000
       and (if split.sheltered_by is some(other) { other != team and other < team_count })
-      and (if split.move is :spent { runner.temperament is :bold })
+      and (if split.move is :spent { runner.temperament is :bold and runner.reserve_m > 0 })
   }
 }
 

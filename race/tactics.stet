@@ -5,6 +5,7 @@ import ./course { Road, um_per_m }
 import ./effort { Effort, Speed }
 import ./path { Path }
 import ./reserve { Reserve }
+import ./rules { may_blow_up }
 import ./runner { Runner, Temperament }
 import ./shelter
 import ./stride { Motion, Move, Stride, tick_ms }
@@ -125,10 +126,9 @@ pub fn choose_plan(situation: Situation, ahead: [Stride]) -> Plan {
     }
   }
 
-  // Only a bold runner in a pack plans a stride that they can't pay for.
+  // A stride that can't be paid for is planned only in a pack, by a runner who may blow up.
   claim if result.move is :sheltering {
-    situation.runner.temperament is :bold
-      or situation.can_pay(situation.effort_at(result.speed, ahead))
+    may_blow_up(situation.runner) or situation.can_pay(situation.effort_at(result.speed, ahead))
   } else {
     situation.can_pay(situation.path.effort_at(result.speed, false))
   }
