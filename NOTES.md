@@ -15,6 +15,7 @@
 9. No shortlist uses a runner twice in a lineup, breaks the coach's conditions, or leaves out a better lineup.
 10. Every official time is less than a second from the exact time that it stands for.
 11. A draw depends only on the seed, the day, its own spread and whose it is, and no two draws are tied to each other on any of a trial's days.
+12. A runner who was given no reserve never blows up.
 
 ## Other rules
 ### A race

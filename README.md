@@ -123,7 +123,7 @@ A shortlist of 100 from 20 runners, for ten 21 km legs, takes under a second. A 
 - A runner can hold their pace for ever. Anything harder comes out of the **reserve**, which a lone runner spreads over the leg, keeping some for a kick in the last 400 m, but no more than that can spend.
 - **Shelter** cuts the drag of the air by 60%. That's worth about 5 seconds a kilometre on a still day, and more in a headwind. A runner goes past anyone who's too slow for them, and sits behind the nearest who isn't, if they can afford the pace.
 - A runner **chases** someone up to 100 m ahead, if they can afford both to get there and to stay.
-- **Temperament** sets the risk. A patient runner drops back as soon as a pack costs more than planned, and a balanced one overspends a little. A bold one hangs on until the reserve is empty, and then **blows up** for the rest of the leg.
+- **Temperament** sets the risk. A patient runner drops back as soon as a pack costs more than planned, and a balanced one overspends a little. A bold one hangs on until the reserve is empty, and then **blows up** for the rest of the leg. A bold runner who is given no reserve races as a balanced one.
 - A runner needs a clear reason to **change their mind**, so a run has few spells: never over 30 in the coach's race, whatever his lineup. A road whose slope changes every few metres can give many more.
 
 The numbers are plausible, but they aren't fitted to real races.
@@ -145,7 +145,7 @@ A leg is run in steps of up to a second, called strides. The results agree with 
 - A stride has shelter only if another team's runner on that leg is from 0.5 to 3 m ahead for the whole of it.
 - A runner's reserve starts full, and is never overdrawn or overfull. It pays exactly for any effort above their steady one, which is the effort of their own pace on a flat, still road. Half of what an easier effort saves comes back.
 - Every metre takes the effort of its own stretch's hill and wind, in open air unless the runner has shelter.
-- Only a bold runner blows up. From then on they have no reserve, and run at 93% of their steady effort.
+- Only a bold runner blows up, and never one who was given no reserve. From then on they have no reserve, and run at 93% of their steady effort.
 - Anyone who hasn't blown up is shown as kicking in just those strides that begin 400 m or less from the line.
 - There's a split at each kilometre and at the line, with its time rounded up to the millisecond. It shows the move, shelter and reserve of the stride that passed the mark. There's a spell for each change of move, and `sheltered_ms` is the time in shelter up to the line.
 

@@ -2,7 +2,7 @@ import ./course { Stretch }
 
 test "a bold runner blows up only at the first second that they can't pay for" {
   road = Road([Stretch { length_m: 10_000 }])
-  reserve_m = each(0..=40)
+  reserve_m = each(1..=40)
   var racer = Racer(0, Runner { pace_ms_per_km: 200_000, reserve_m, temperament: :bold }, 0)
 
   // Each second behind this leader takes 5,288, which is 80 mm more than the steady effort.

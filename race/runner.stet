@@ -11,6 +11,7 @@ pub type Temperament =
   // Overspends a little to stay in a pack, but lets go before the reserve is empty.
   | balanced
   // Chases from far back, and hangs on until the reserve is empty. Only a bold runner can blow up.
+  // One who is given no reserve races as if balanced.
   | bold
 
 pub data Runner {

@@ -154,8 +154,8 @@ pub fn choose_plan(situation: Situation, ahead: [Stride]) -> Plan {
 spec fn most_for_a_pack(situation: Situation) -> Int {
   match situation.runner.temperament {
     :patient => situation.budget()
-    :balanced => situation.budget() + situation.reserve.steady * 8 / 1_000
-    :bold => situation.reserve.steady * 115 / 100
+    :bold if may_blow_up(situation.runner) => situation.reserve.steady * 115 / 100
+    :balanced | :bold => situation.budget() + situation.reserve.steady * 8 / 1_000
   }
 }
 
@@ -210,7 +210,7 @@ fn Situation.follow(self, target: Target, ahead: [Stride]) -> Plan? {
   speed = try Speed.of(matched + change)
 
   would_blow_up = not @can_pay(@effort_at(speed, ahead))
-  if would_blow_up and @runner.temperament is not :bold { return none }
+  if would_blow_up and @temperament() is not :bold { return none }
 
   Plan { move: :sheltering, speed, target: target.team }
 }
@@ -225,12 +225,12 @@ fn Situation.spare_needed(self, target: Target) -> Effort {
 // Returns the hardest effort that the runner will make to stay in a pack.
 fn Situation.limit_in_pack(self) -> Effort {
   is_low = @reserve.left_um * 100 <= @reserve.capacity_um * low_reserve_percent
-  if is_low and @runner.temperament is not :bold { return @budget() }
+  if is_low and @temperament() is not :bold { return @budget() }
 
   // Once in a pack, a bold runner takes no account of what they've already spent.
-  is_stubborn = @runner.temperament is :bold and @last_move is :sheltering
+  is_stubborn = @temperament() is :bold and @last_move is :sheltering
   budget = if is_stubborn { @budget_for(@reserve.capacity_um, @remaining_um) } else { @budget() }
-  min(budget + @thousandths(daring(@runner.temperament)), @sprint())
+  min(budget + @thousandths(daring(@temperament())), @sprint())
 }
 
 // Returns a plan to bridge to the target, or none if that isn't needed or wouldn't pay.
@@ -241,7 +241,7 @@ fn Situation.chase(self, target: Target) -> Plan? {
 
   time_ms = (target.gap_um - shelter.farthest_um).ceil_div(speed - target.motion.speed)
   stake_um = (work - @budget()) * time_ms
-  if stake_um * 100 > @reserve.left_um * stake_percent(@runner.temperament) { return none }
+  if stake_um * 100 > @reserve.left_um * stake_percent(@temperament()) { return none }
 
   // There has to be road left to shelter on, and enough reserve left to stay there.
   remaining_um = @remaining_um - speed * time_ms
@@ -258,6 +258,15 @@ fn Situation.chase(self, target: Target) -> Plan? {
 pub fn Situation.effort_at(self, speed: Speed, ahead: [Stride]) -> Effort {
   sheltered_by = shelter.find_shelter(Motion { ..@unchanged, speed }, ahead)
   @path.effort_at(speed, sheltered_by is not none)
+}
+
+// A runner who was given no reserve has nothing to overreach with.
+fn Situation.temperament(self) -> Temperament {
+  if @runner.temperament is :bold and @runner.reserve_m == 0 {
+    :balanced
+  } else {
+    @runner.temperament
+  }
 }
 
 fn Situation.can_pay(self, work: Effort) -> Bool { @reserve.can_pay(work, @unchanged.duration_ms) }

@@ -83,9 +83,11 @@ test "a follower changes speed for a hill on reaching it, and not when the leade
 }
 
 test "only a bold runner follows a pack into a second that they can't pay for" {
-  // They could all afford this pace in shelter, but they're still alongside.
+  // They could all afford this pace in shelter, but they're still alongside, with nothing left.
   moves = Temperament.all.map(temperament => {
-    choose_plan(at_start(temperament, 0), [other_at(100_000, 5_100)]).move
+    var own = at_start(temperament, 1)
+    own.reserve.pay(own.reserve.steady + 1_000, 1_000)
+    choose_plan(own, [other_at(100_000, 5_100)]).move
   })
 
   expect moves == [:dropping_back, :dropping_back, :sheltering]
