@@ -11,8 +11,9 @@ pub const top_speed = 20_000
 // The speed that the same work would give on a flat road with no air, in millimetres a second.
 pub type Effort = Int where it >= 0
 
-// Even the slowest runner's steady effort is enough to keep moving on any road.
-pub type SteadyEffort = Effort where it >= 800
+// Even the slowest runner's steady effort is enough to keep moving on any road, and not even the
+// fastest's comes near the top speed.
+pub type SteadyEffort = Effort where 800 <= it < 10_000
 
 // Costs are in millionths of what a metre of flat road costs with no air.
 pub const flat_cost = 1_000_000

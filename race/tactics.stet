@@ -170,6 +170,13 @@ pub fn struggle_on(path: Path, reserve: Reserve) -> Plan {
 // Returns the nearest runner in sight who isn't better passed. Shelter makes up for some slowness:
 // a third of what it saves, since a reserve takes back only part of a saving.
 fn Situation.worth_following(self, ahead: [Stride]) -> Target? {
+  claim if result is some(target) { target.effort_to_match * 1_000 >= @reserve.steady * 995 }
+  claim if result is some(target) {
+    target.gap_um <= sight_um and any other in ahead {
+      target.gap_um == other.motion.position_at(@unchanged.start_ms) - @unchanged.from_um
+    }
+  }
+
   // Lost ground can only be won back with reserve that goes unspent now, and that there's room to
   // spend later. What's saved below the steady effort doesn't count, as a full reserve loses it.
   budget = @budget()
@@ -205,6 +212,7 @@ fn Situation.follow(self, target: Target, ahead: [Stride]) -> Plan? {
   matched = @path.speed_for(target.effort_to_match)
   if @path.effort_at(matched, true) + @spare_needed(target) > @limit_in_pack() { return none }
 
+  prove matched == effort.top_speed or @path.effort_at(matched + 1, false) > target.effort_to_match
   gap_um = target.gap_um
   change = if gap_um < least_gap_um { -nudge } else if gap_um > most_gap_um { nudge } else { 0 }
   speed = try Speed.of(matched + change)
