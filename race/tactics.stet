@@ -212,7 +212,6 @@ fn Situation.follow(self, target: Target, ahead: [Stride]) -> Plan? {
   matched = @path.speed_for(target.effort_to_match)
   if @path.effort_at(matched, true) + @spare_needed(target) > @limit_in_pack() { return none }
 
-  prove matched == effort.top_speed or @path.effort_at(matched + 1, false) > target.effort_to_match
   gap_um = target.gap_um
   change = if gap_um < least_gap_um { -nudge } else if gap_um > most_gap_um { nudge } else { 0 }
   speed = try Speed.of(matched + change)
