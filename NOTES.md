@@ -1,7 +1,7 @@
 # Notes
 
 ## Open questions
-- **Should an official sheet add up, or should every leg time be rounded up?** It can't always do both. Two legs of 200.4 s each round up to 201, but the team's 400.8 s rounds up to 401, and 402 would be over a second out. Rule 1 outranks the rounding, so the sheet adds up, and those legs show 201 and 200. This is common: in the coach's first race it takes a second off 18 of the 40 leg times, such as Hokuto's last, where 38:39.453 shows as 38:39 and not 38:40. If rule 1 is meant only for exact times, each leg time could be rounded up by itself, and that race's rows would add up to 1 to 3 s more than their team times.
+None.
 
 ## Rules that must always hold
 1. A team's time is exactly the sum of its runners' leg times, even after a cutoff start. That goes for official times too.
@@ -29,7 +29,7 @@
 - Runners on different legs never shelter one another, and the road is wide enough for anyone to pass.
 - Of runners who start level, the one with the faster pace goes in front. If their paces are equal, the team that was entered first does.
 - Teams with equal times share a place, and the next place is skipped. They're listed in their order of entry.
-- Runners decide afresh each second, and look only at the nearest runner who isn't too slow. So a faster runner who comes past can shake someone out of a pack, or tempt a bold one into blowing up.
+- Runners look only at the nearest runner who isn't too slow. So a faster runner who comes past can shake someone out of a pack, or tempt a bold one into blowing up.
 - A slower runner is worth following only if a third of the shelter makes up for it, and the lost ground can be won back. So nobody takes up a pace below their steady effort, and a runner who has more reserve than they can spend goes past anyone slower.
 - A runner stays with the one whom they're following or chasing until that pace is a further 0.4% of their steady effort too slow. One who is dropping back needs 1% to spare before they rejoin or chase.
 - A tailwind can cancel the drag of the air, but doesn't push. A descent steeper than 15% helps less and less.

@@ -107,6 +107,8 @@ fn main() -> Result<(), Box<dyn std::error::Error>> {
 }
 ```
 
+**Compare lineups by a trial with spreads, and not by one race.** A runner who just misses a pack may never get back, so one race can turn by minutes on the order of entry or on a fraction of a second. Many days of varied form and wind average that out.
+
 A paper time is the sum of the runners' times, each racing their leg alone. `Condition::Fixed` puts a runner on a leg, and `Condition::Barred` keeps them off one.
 
 The reports are ranked by most days on target, then least total time, then your order. Each has:
