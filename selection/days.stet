@@ -113,21 +113,23 @@ pub proof fn draws_depend_on_nothing_else(
   rival: Size,
   leg: Size,
 ) {
-  require one.seed == other.seed and leg < min(one.legs.size, other.legs.size)
+  require one.seed == other.seed and leg < one.legs.size
   claim if replay(one, ours, day) returns a {
     if replay(other, theirs, day) returns b {
-      (if one.wind_spread_mm_per_s == other.wind_spread_mm_per_s {
+      (if leg < other.legs.size and one.wind_spread_mm_per_s == other.wind_spread_mm_per_s {
         wind_change(a.legs[leg], one.legs[leg]) == wind_change(b.legs[leg], other.legs[leg])
       })
-        and (if ours[leg] == theirs[leg] {
-          has_same_change(
-            a.teams[0].lineup[leg],
-            one.squad[ours[leg]],
-            b.teams[0].lineup[leg],
-            other.squad[theirs[leg]],
-          )
+        and (every their_leg, position in theirs {
+          if position == ours[leg] {
+            has_same_change(
+              a.teams[0].lineup[leg],
+              one.squad[position],
+              b.teams[0].lineup[their_leg],
+              other.squad[position],
+            )
+          }
         })
-        and (if rival < min(one.rivals.size, other.rivals.size) {
+        and (if leg < other.legs.size and rival < min(one.rivals.size, other.rivals.size) {
           has_same_change(
             a.teams[1 + rival].lineup[leg],
             one.rivals[rival].lineup[leg],
