@@ -123,10 +123,10 @@ A shortlist of 100 from 20 runners, for ten 21 km legs, takes under a second. A 
 
 ## How runners race
 - A runner can hold their pace for ever. Anything harder comes out of the **reserve**, which a lone runner spreads over the leg, keeping some for a kick in the last 400 m, but no more than that can spend.
-- **Shelter** cuts the drag of the air by 60%. That's worth about 5 seconds a kilometre on a still day, and more in a headwind. A runner goes past anyone who's too slow for them, and sits behind the nearest who isn't, if they can afford the pace.
+- **Shelter** cuts the drag of the air by 60%. That's worth about 5 seconds a kilometre on a still day, and more in a headwind. A runner goes past anyone who's so slow that shelter wouldn't win the time back, and sits behind the nearest who isn't, if they can afford the pace.
 - A runner **chases** someone up to 100 m ahead, if they can afford both to get there and to stay.
 - **Temperament** sets the risk. A patient runner drops back as soon as a pack costs more than planned, and a balanced one overspends a little. A bold one hangs on until the reserve is empty, and then **blows up** for the rest of the leg. A bold runner who is given no reserve races as a balanced one.
-- A runner needs a clear reason to **change their mind**, so a run has few spells: never over 30 in the coach's race, whatever his lineup. A road whose slope changes every few metres can give many more.
+- A runner needs a clear reason to **change their mind**, so a run has few spells: never over 30 in the coach's race, whatever his lineup. A road whose slope changes every few metres can give many more, and so, rarely, can a tailwind that makes shelter worth nothing.
 
 The numbers are plausible, but they aren't fitted to real races.
 
@@ -151,13 +151,18 @@ A leg is run in steps of up to a second, called strides. The results agree with 
 - Anyone who hasn't blown up is shown as kicking in just those strides that begin 400 m or less from the line.
 - There's a split at each kilometre and at the line, with its time rounded up to the millisecond. It shows the move, shelter and reserve of the stride that passed the mark. There's a spell for each change of move, and `sheltered_ms` is the time in shelter up to the line.
 
-Two more rules are proved of each decision, but not of the results that report it:
+Three more rules are proved of each decision, but not of the results that report it:
 - A runner chases only if someone is from 3 to 100 m ahead.
-- A follower's speed, give or take 3 cm a second, is one that they could hold in shelter within a limit. That's their planned effort if they're patient, and a little more if they're balanced. If they're bold, it's 115% of their steady effort.
+- A follower's speed, give or take 3 cm a second, is one that they could hold in shelter within a limit. That's their planned effort if they're patient, and a little more if they're balanced. If they're bold and were given a reserve, it's 115% of their steady effort.
+- A follower's speed, give or take about 3 cm a second, would take at least 99.5% of their steady effort in the open.
 
 **Only tested:**
 - How much effort a pace, a hill or a wind takes, and how much shelter saves. The proofs take those figures from the code, so wrong ones would pass.
-- The rest of the tactics: what effort a runner plans, when they follow, pass or chase, that a kick spends the last of the reserve, and that a bold runner blows up no sooner than they must. A runner who dawdled would pass the proofs.
+- The rest of the tactics: what effort a runner plans, when they follow, pass or chase, that a kick spends the last of the reserve, and that a bold runner blows up no sooner than they must. A runner who dawdled alone would pass the proofs.
+- Two bounds, for paces of 160 to 260 seconds a kilometre, reserves of up to 400 m, slopes of up to 6.5% and winds of up to 8 m/s:
+  - When two runners share a flat leg of 3 to 21 km in a steady wind, the one who's faster alone takes at most 0.5% longer than alone, unless they're bold.
+  - On a leg of 1 to 21 km with one slope and one wind, a lone runner finishes with under 10 m of reserve, or within half a second of running at the limit of 115% all the way.
+- That the coach's race has no run of over 30 spells, and that a bold runner with no reserve races exactly as a balanced one.
 - That a runner who's close behind does get shelter, from the nearest; who goes in front; and that strides end on the clock's whole seconds.
 - That a race repeats exactly, and the coach's program in Rust.
 
@@ -177,9 +182,10 @@ In every trial:
 - The mean and all the counts are true of those days. The reports are ranked by most days on target, then least total time, then your order.
 - A replay has your course, your lineup and then your rivals. Only the paces and the winds differ, each by no more than its spread, and a leg's wind changes by the same amount on all of its stretches.
 - On any day, all lineups meet the same winds and rivals, and a runner has the same form on any leg. Changing the number of days or the target changes none of that.
+- A draw of form or wind depends only on the seed, the day, its own spread and whose it is. So a leg or a rival that's added at the end changes no other draw.
 
 **Only tested:**
-- That form and wind vary at all, that they vary evenly and independently, and that they change with the seed.
+- That form and wind vary at all, that they vary evenly and independently, and that they change with the seed. It's proved only that each day and owner of a draw has a different stream number.
 - That a single race and a paper time ignore spreads.
 - Which reason a refusal gives, and how long a call takes.
 
