@@ -88,6 +88,14 @@ test "a race that can't be run is refused, with the reason" {
   expect run_race([kilometre()], [pair]) fails :wrong_lineup_size(team: 0, runners: 2, legs: 1)
 }
 
+test "a race's faults are found in order: no teams, the cutoff, the road, and then the lineups" {
+  expect run_race([], []) fails :no_teams
+
+  (no_road, nobody) = (Leg { stretches: [] }, team_of([]))
+  expect run_race([kilometre(:at_ms(5)), no_road], [nobody]) fails :cutoff_on_first_leg
+  expect run_race([kilometre(), no_road], [nobody]) fails :leg_without_road(leg: 1)
+}
+
 test "each reason is put in words" {
   expect "{Problem.no_teams}" == "the race has no teams"
   expect "{Problem.no_legs}" == "the course has no legs"

@@ -100,6 +100,13 @@ test "on a short leg, a lone runner spends a large reserve, or runs at the limit
   expect 158_705 <= run_alone(flat(1_000), runner_at(180, 200)).time_ms <= 159_205
 }
 
+test "a lone runner's splits and kick on a short leg are the ones on record" {
+  run = run_alone(flat(3_000), runner_at(180, 400))
+  expect run.splits.map(split => (split.elapsed_ms, split.reserve_mm))
+    == [(159_736, 267_483), (319_429, 134_685), (478_748, 0)]
+  expect run.spells.map(spell => (spell.move, spell.from_m)) == [(:own_pace, 0), (:kicking, 2_604)]
+}
+
 type UsualPace = Int where 160_000 <= it <= 260_000
 type UsualReserve = Int where 0 <= it <= 400
 type UsualWind = Int where -8_000 <= it <= 8_000
@@ -181,6 +188,19 @@ test "equal runners who start level fall into a pack, and all beat their time al
 
   // Those who have been resting come past to push the pace.
   expect moves(runs[1]).has(:own_pace)
+}
+
+test "two runners who are close in pace take turns in front, at the places on record" {
+  runs = run_together(flat(5_000), [(runner_at(180, 250), 0), (runner_at(182, 250), 0)])
+  expect runs.map(run => run.time_ms) == [854_993, 855_315]
+  expect moves(runs[0]).has(:sheltering)
+  expect runs[1].spells.map(spell => (spell.move, spell.from_m)) == [
+    (:sheltering, 0),
+    (:own_pace, 2_657),
+    (:sheltering, 4_055),
+    (:own_pace, 4_489),
+    (:kicking, 4_605),
+  ]
 }
 
 test "an equal runner is followed in any headwind, even with no reserve or too much" {

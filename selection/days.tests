@@ -92,6 +92,14 @@ test "the winds and the squad's form are the ones on record" {
     == [[-1_735, 1_677, 2_399], [4_122, -1_941, -1_315]]
 }
 
+test "the rivals' form is the one on record, on the first day and the last" {
+  trial = Trial { ..even_trial(legs: 3, rivals: 2, squad: 3), days: 1_000 }
+  expect replay(trial, [0, 1, 2], 0).teams[1..].map(paces)
+    == [[175_128, 181_027, 178_473], [183_872, 178_243, 182_947]]
+  expect replay(trial, [0, 1, 2], 999).teams[1..].map(paces)
+    == [[179_290, 181_660, 182_409], [182_923, 178_899, 181_002]]
+}
+
 test "a leg's wind changes by the same amount on all of its stretches, and nothing else changes" {
   var trial = varied_trial()
   trial.legs[1].stretches.push(Stretch { length_m: 70, grade_m_per_km: 9, headwind_mm_per_s: -500 })
@@ -138,6 +146,12 @@ test "a replay is refused for a day that the trial doesn't have, or a bad lineup
   expect replay(trial, [0, 2], 3) fails :unknown_day(day: 3, days: 3)
   expect replay(trial, [0, 2], -1) fails :unknown_day(day: -1, days: 3)
   expect replay(trial, [0, 0], 0) fails :runner_twice(lineup: 0, leg: 1, runner: 0)
+}
+
+test "a replay is refused for its lineup before its day" {
+  trial = Trial { ..steady_trial(), squad: runners_of([200, 200]), days: 1 }
+  expect replay(trial, [0, 0], 5) fails :runner_twice(lineup: 0, leg: 1, runner: 0)
+  expect replay(trial, [0, 1], 5) fails :unknown_day(day: 5, days: 1)
 }
 
 test "a form spread is refused if it's negative, or could take a pace past either end" {

@@ -82,6 +82,15 @@ test "a shortlist is of 1 to 100 lineups, from a squad that can fill the course,
   expect shortlist(legs, trio(), -1, []) fails :wrong_lineup_count(count: -1)
 }
 
+test "a shortlist is refused for its count before its conditions, and for a runner before a leg" {
+  (squad, fixed) = (runners_of([200, 200]), Condition.fixed(runner: 9, leg: 9))
+  expect shortlist(two_legs(), squad, 0, [fixed]) fails :wrong_lineup_count(count: 0)
+  expect shortlist(two_legs(), squad, 1, [fixed]) fails :unknown_runner_in_condition(
+    condition: 0,
+    runner: 9,
+  )
+}
+
 test "a shortlist refuses a course that a race would" {
   expect shortlist([], trio(), 1, []) fails :bad_course(:no_legs)
   expect shortlist(two_legs().reversed(), trio(), 1, []) fails :bad_course(:cutoff_on_first_leg)

@@ -213,6 +213,27 @@ test "a trial that can't be run is refused, with its own reason" {
   )
 }
 
+test "a trial's faults are found in order: days, target, rivals, wind, and then the lineups" {
+  var trial = Trial {
+    ..steady_trial(),
+    squad: runners_of([200, 200]),
+    rivals: [Team { lineup: runners_of([200]) }],
+    days: 0,
+    target_place: 0,
+    wind_spread_mm_per_s: -1,
+  }
+
+  expect run_trial(trial, []) fails :wrong_day_count(days: 0)
+  trial.days = 1
+  expect run_trial(trial, []) fails :target_above_first(target_place: 0)
+  trial.target_place = 1
+  expect run_trial(trial, []) fails :wrong_rival_size(rival: 0, runners: 1, legs: 2)
+  trial.rivals = steady_trial().rivals
+  expect run_trial(trial, []) fails :negative_wind_spread(spread: -1)
+  trial.wind_spread_mm_per_s = 0
+  expect run_trial(trial, []) fails :wrong_lineup_count(count: 0)
+}
+
 test "a trial is run with the widest spreads that fit, and refused with any wider" {
   var trial = Trial { ..steady_trial(), wind_spread_mm_per_s: 1_000 }
   trial.squad[2].form_spread_ms_per_km = 40_000
