@@ -1,14 +1,14 @@
 // One runner's progress along a leg.
 
 import ./course { Road }
-import ./effort { Speed }
+import ./effort
 import ./path { Path }
 import ./reserve { Reserve }
 import ./rules { Progress, effort_of, is_fair_stride, is_struggling, may_blow_up, progress_after }
 import ./runner { Runner }
 import ./shelter { find_shelter, is_close_ahead }
-import ./stride { Motion, Move, Stride, StrideTime }
-import ./tactics { Situation }
+import ./stride { Motion, Stride, StrideTime }
+import ./tactics { Plan, Situation }
 
 pub type Racer {
   pub readonly team: Size,
@@ -17,9 +17,7 @@ pub type Racer {
   pub readonly clock_ms: Int,
   pub readonly position_um: Int,
   pub readonly reserve: Reserve,
-  last_speed: Speed,
-  last_move: Move = :own_pace,
-  last_target: Size? = none,
+  last: Plan,
 }
   claim @reserve.steady == effort.steady_effort(@runner)
   claim @reserve.capacity_um == @runner.reserve_m * 1_000_000
@@ -41,7 +39,7 @@ pub fn Racer.new(team: Size, runner: Runner, start_ms: Int) -> Racer {
     clock_ms: start_ms,
     position_um: 0,
     reserve: Reserve(runner),
-    last_speed: effort.steady_speed(runner),
+    last: Plan { move: :own_pace, speed: effort.steady_speed(runner) },
   }
 }
 
@@ -72,26 +70,15 @@ pub fn Racer.run(edit self, road: Road, ahead: [Stride], duration_ms: StrideTime
     @reserve.left_um <= old @reserve.left_um - (work - old @reserve.steady) * duration_ms
   }
 
-  unchanged = Motion { start_ms: @clock_ms, duration_ms, from_um: @position_um, speed: @last_speed }
-  path = Path(@runner, road, unchanged)
-  situation = Situation {
-    runner: @runner,
-    road,
-    path,
-    reserve: @reserve,
-    remaining_um: road.length_um() - @position_um,
-    unchanged,
-    last_move: @last_move,
-    last_target: @last_target,
-  }
-
+  situation = @situation(road, duration_ms)
+  path = situation.path
   var plan = tactics.choose_plan(situation, ahead)
   if not @reserve.can_pay(situation.effort_at(plan.speed, ahead), duration_ms) {
     @reserve.blow_up()
     plan = tactics.struggle_on(path, @reserve)
   }
 
-  motion = Motion { ..unchanged, speed: plan.speed }
+  motion = situation.motion_at(plan.speed)
   sheltered_by = find_shelter(motion, ahead)
   prove path.effort(motion.speed, sheltered_by is not none)
     == effort_of(motion, sheltered_by is not none, @runner, road.stretches)
@@ -103,8 +90,22 @@ pub fn Racer.run(edit self, road: Road, ahead: [Stride], duration_ms: StrideTime
   @reserve.pay(path.effort_at(motion.speed, sheltered_by is not none), duration_ms)
   @clock_ms += duration_ms
   @position_um = motion.to_um()
-  @last_speed = motion.speed
-  @last_move = plan.move
-  @last_target = plan.target
+  @last = plan
   Stride { team: @team, motion, move: plan.move, sheltered_by, reserve_um: @reserve.left_um }
+}
+
+fn Racer.situation(self, road: Road, duration_ms: StrideTime) -> Situation {
+  from road
+
+  motion = Motion { start_ms: @clock_ms, duration_ms, from_um: @position_um, speed: @last.speed }
+  Situation {
+    runner: @runner,
+    road,
+    path: Path(@runner, road, motion),
+    reserve: @reserve,
+    clock_ms: @clock_ms,
+    position_um: @position_um,
+    remaining_um: road.length_um() - @position_um,
+    last: @last,
+  }
 }

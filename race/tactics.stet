@@ -10,17 +10,17 @@ import ./runner { Runner, Temperament }
 import ./shelter
 import ./stride { Motion, Move, Stride, tick_ms }
 
-// What a runner knows of their own race.
+// What a runner knows of their own race, as a stride begins.
 pub data Situation {
   runner: Runner,
   road: read Road,
   path: Path,
   reserve: Reserve,
+  clock_ms: Int,
+  position_um: Int,
   remaining_um: Int,
-  // The next stride, as it would be at the speed of the last one.
-  unchanged: Motion,
-  last_move: Move,
-  last_target: Size? = none,
+  // The last stride's plan is all that a runner remembers.
+  last: Plan,
 }
 
 // The target is the team of the runner who is being followed or chased.
@@ -105,7 +105,7 @@ pub fn choose_plan(situation: Situation, ahead: [Stride]) -> Plan {
 
   claim if result.move is :chasing {
     any other in ahead {
-      gap_um = other.motion.position_at(situation.unchanged.start_ms) - situation.unchanged.from_um
+      gap_um = other.motion.position_at(situation.clock_ms) - situation.position_um
       3_000_000 < gap_um <= 100_000_000
     }
   }
@@ -145,7 +145,7 @@ pub fn choose_plan(situation: Situation, ahead: [Stride]) -> Plan {
 
   if situation.chase(target) is some(plan) { return plan }
 
-  is_losing_touch = situation.last_move is :sheltering | :dropping_back
+  is_losing_touch = situation.last.move is :sheltering | :dropping_back
     and target.motion.speed > own_speed
     and target.gap_um <= in_touch_um
   Plan { move: if is_losing_touch { :dropping_back } else { :own_pace }, speed: own_speed }
@@ -173,7 +173,7 @@ fn Situation.worth_following(self, ahead: [Stride]) -> Target? {
   claim if result is some(target) { target.effort_to_match * 1_000 >= @reserve.steady * 995 }
   claim if result is some(target) {
     target.gap_um <= sight_um and any other in ahead {
-      target.gap_um == other.motion.position_at(@unchanged.start_ms) - @unchanged.from_um
+      target.gap_um == other.motion.position_at(@clock_ms) - @position_um
     }
   }
 
@@ -183,7 +183,7 @@ fn Situation.worth_following(self, ahead: [Stride]) -> Target? {
   most_to_make_up = min(budget - @reserve.steady, @sprint() - budget)
 
   for other in reverse ahead {
-    gap_um = other.motion.position_at(@unchanged.start_ms) - @unchanged.from_um
+    gap_um = other.motion.position_at(@clock_ms) - @position_um
     if gap_um > sight_um { break }
 
     speed = other.motion.speed
@@ -191,7 +191,7 @@ fn Situation.worth_following(self, ahead: [Stride]) -> Target? {
     in_the_open = path.effort_at(speed, false)
     in_shelter = path.effort_at(speed, true)
     made_up = min((in_the_open - in_shelter) / 3, most_to_make_up)
-    margin = if other.team == @last_target { @thousandths(keeping_margin) } else { rounding }
+    margin = if other.team == @last.target { @thousandths(keeping_margin) } else { rounding }
     if in_the_open + made_up + margin >= budget {
       return Target {
         team: other.team,
@@ -225,7 +225,7 @@ fn Situation.follow(self, target: Target, ahead: [Stride]) -> Plan? {
 // Returns the effort that the runner has to have in hand to go with the target. They need none for
 // one whom they'd gain on anyway.
 fn Situation.spare_needed(self, target: Target) -> Effort {
-  is_rejoining = @last_move is :dropping_back and target.effort_to_match >= @budget()
+  is_rejoining = @last.move is :dropping_back and target.effort_to_match >= @budget()
   if is_rejoining { @thousandths(rejoining_margin) } else { 0 }
 }
 
@@ -235,7 +235,7 @@ fn Situation.limit_in_pack(self) -> Effort {
   if is_low and @temperament() is not :bold { return @budget() }
 
   // Once in a pack, a bold runner takes no account of what they've already spent.
-  is_stubborn = @temperament() is :bold and @last_move is :sheltering
+  is_stubborn = @temperament() is :bold and @last.move is :sheltering
   budget = if is_stubborn { @budget_for(@reserve.capacity_um, @remaining_um) } else { @budget() }
   min(budget + @thousandths(daring(@temperament())), @sprint())
 }
@@ -261,9 +261,14 @@ fn Situation.chase(self, target: Target) -> Plan? {
   Plan { move: :chasing, speed: @path.speed_for(work), target: target.team }
 }
 
+// Returns the next stride's motion, if it's run at this speed.
+pub fn Situation.motion_at(self, speed: Speed) -> Motion {
+  Motion { start_ms: @clock_ms, duration_ms: @path.duration_ms, from_um: @position_um, speed }
+}
+
 // Returns what the next stride would cost at this speed, in whatever shelter it would have.
 pub fn Situation.effort_at(self, speed: Speed, ahead: [Stride]) -> Effort {
-  sheltered_by = shelter.find_shelter(Motion { ..@unchanged, speed }, ahead)
+  sheltered_by = shelter.find_shelter(@motion_at(speed), ahead)
   @path.effort_at(speed, sheltered_by is not none)
 }
 
@@ -276,7 +281,7 @@ fn Situation.temperament(self) -> Temperament {
   }
 }
 
-fn Situation.can_pay(self, work: Effort) -> Bool { @reserve.can_pay(work, @unchanged.duration_ms) }
+fn Situation.can_pay(self, work: Effort) -> Bool { @reserve.can_pay(work, @path.duration_ms) }
 
 fn Situation.is_kicking(self) -> Bool { @remaining_um <= kick_um }
 
@@ -303,6 +308,4 @@ fn Situation.budget_for(self, reserve_um: Int, remaining_um: Int) -> Effort {
 }
 
 // Even the last stride lasts a whole tick, and has to be paid for.
-fn Situation.time_for(self, distance_um: Int) -> Int {
-  max(distance_um / @unchanged.speed, tick_ms)
-}
+fn Situation.time_for(self, distance_um: Int) -> Int { max(distance_um / @last.speed, tick_ms) }

@@ -7,16 +7,22 @@ const level = Road([Stretch { length_m: 10_000 }])
 // Someone whose pace is 5 m/s, and whose steady effort is 5,208.
 fn at_start(temperament: Temperament, reserve_m: Int, remaining_m: Int = 10_000) -> Situation {
   runner = Runner { pace_ms_per_km: 200_000, reserve_m, temperament }
-  unchanged = Motion { start_ms: 0, duration_ms: 1_000, from_um: 0, speed: 5_000 }
+  motion = Motion { start_ms: 0, duration_ms: 1_000, from_um: 0, speed: 5_000 }
   Situation {
     runner,
     road: level,
-    path: Path(runner, level, unchanged),
+    path: Path(runner, level, motion),
     reserve: Reserve(runner),
+    clock_ms: 0,
+    position_um: 0,
     remaining_um: remaining_m * 1_000_000,
-    unchanged,
-    last_move: :own_pace,
+    last: Plan { move: :own_pace, speed: 5_000 },
   }
+}
+
+// Returns the same situation, but with this move in the last stride.
+fn Situation.after(self, move: Move, target: Size? = none) -> Situation {
+  Situation { ..self, last: Plan { ..@last, move, target } }
 }
 
 fn other_at(from_um: Int, speed: Speed) -> Stride {
@@ -75,7 +81,7 @@ test "a follower changes speed for a hill on reaching it, and not when the leade
   // The leader is over the top, and this runner has a metre of the climb left.
   road = Road([Stretch { length_m: 1, grade_m_per_km: 50 }, Stretch { length_m: 10_000 }])
   own = at_start(each(Temperament.all), 0)
-  path = Path(own.runner, road, own.unchanged)
+  path = Path(own.runner, road, own.motion_at(5_000))
 
   // That metre costs a fifth more, which loses them nearly 200 mm.
   expect choose_plan(Situation { ..own, road, path }, [other_at(1_500_000, 5_000)])
@@ -107,7 +113,7 @@ test "a tired bold runner hangs on to a pack that they wouldn't join" {
   var own = at_start(:bold, 280)
   own.reserve.pay(own.reserve.steady + 252_000, 1_000)
   pack = [other_at(1_500_000, 5_300)]
-  expect choose_plan(Situation { ..own, last_move: :sheltering }, pack).move == :sheltering
+  expect choose_plan(own.after(:sheltering), pack).move == :sheltering
   expect choose_plan(own, pack).move == :dropping_back
 }
 
@@ -145,7 +151,7 @@ test "nobody plans more than 115% of their steady effort, alone or in a chase" {
 }
 
 test "a runner who has let a pack go is dropping back until it's 20 m away" {
-  own = Situation { ..at_start(:balanced, 0), last_move: each(Move.sheltering, Move.dropping_back) }
+  own = at_start(:balanced, 0).after(each(Move.sheltering, Move.dropping_back))
   expect [20_000_000, 20_000_001].map(gap_um => choose_plan(own, [other_at(gap_um, 5_500)]).move)
     == [:dropping_back, :own_pace]
 }
@@ -169,15 +175,15 @@ test "nobody takes a pace below their steady effort, or gives up ground that the
 }
 
 test "a runner puts up with 0.4% less from the one whom they're already with, and from no other" {
-  own = Situation { ..at_start(:balanced, 0), last_move: :sheltering }
-  expect [1, 2].map(team => slowest_followed(Situation { ..own, last_target: team }))
+  own = at_start(:balanced, 0)
+  expect [1, 2].map(team => slowest_followed(own.after(:sheltering, target: team)))
     == [5_188, 5_206]
 }
 
 test "a runner who is dropping back needs 1% to spare, to rejoin a pack or to chase it" {
   // In shelter these take 5,281 and 5,282, and the plan is 5,333.
   own = at_start(:patient, 280)
-  dropped = Situation { ..own, last_move: :dropping_back }
+  dropped = own.after(:dropping_back)
   expect [5_188, 5_189].map(speed => choose_plan(dropped, [other_at(1_500_000, speed)]).move)
     == [:sheltering, :dropping_back]
 
