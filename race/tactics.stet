@@ -6,7 +6,7 @@ import ./effort { Effort, Speed }
 import ./path { Path }
 import ./reserve { Reserve }
 import ./rules { may_blow_up }
-import ./runner { Runner, Temperament }
+import ./runner { Runner }
 import ./shelter
 import ./stride { Motion, Move, Stride, tick_ms }
 
@@ -74,21 +74,18 @@ const rejoining_margin = 10
 // A chaser runs at this share of the target's speed.
 const chase_percent = 103
 
-// The most of what's left of the reserve that a runner will spend on one chase, over their budget.
-table stake_percent(temperament: Temperament) -> Int {
-  :patient  => 10
-  :balanced => 30
-  :bold     => 60
+// What a temperament comes to in a race. Decisions go by `Situation.risk`, and never by the
+// temperament itself, since not every bold runner takes a high risk.
+// - stake_percent: the most of what's left of the reserve that one chase may cost, over the budget.
+// - daring: how far over budget they'll go to stay in a pack, in thousandths of the steady effort.
+// - hangs_on: whether they'll stay in a pack until they blow up.
+table Risk | stake_percent: Int | daring: Int | hangs_on: Bool {
+  low      | 10                 | 0           | false
+  moderate | 30                 | 8           | false
+  high     | 60                 | 25          | true
 }
 
-// How far over budget a runner will go to stay in a pack, in thousandths of their steady effort.
-table daring(temperament: Temperament) -> Int {
-  :patient  => 0
-  :balanced => 8
-  :bold     => 25
-}
-
-// A runner who isn't bold stops overspending when the reserve is down to this share.
+// A runner who doesn't hang on stops overspending when the reserve is down to this share.
 const low_reserve_percent = 10
 
 // A runner who has blown up manages only this share of their steady effort.
@@ -217,7 +214,7 @@ fn Situation.follow(self, target: Target, ahead: [Stride]) -> Plan? {
   speed = try Speed.of(matched + change)
 
   would_blow_up = not @can_pay(@effort_at(speed, ahead))
-  if would_blow_up and @temperament() is not :bold { return none }
+  if would_blow_up and not @risk().hangs_on { return none }
 
   Plan { move: :sheltering, speed, target: target.team }
 }
@@ -232,12 +229,12 @@ fn Situation.spare_needed(self, target: Target) -> Effort {
 // Returns the hardest effort that the runner will make to stay in a pack.
 fn Situation.limit_in_pack(self) -> Effort {
   is_low = @reserve.left_um * 100 <= @reserve.capacity_um * low_reserve_percent
-  if is_low and @temperament() is not :bold { return @budget() }
+  if is_low and not @risk().hangs_on { return @budget() }
 
-  // Once in a pack, a bold runner takes no account of what they've already spent.
-  is_stubborn = @temperament() is :bold and @last.move is :sheltering
+  // Once in a pack, one who hangs on takes no account of what they've already spent.
+  is_stubborn = @risk().hangs_on and @last.move is :sheltering
   budget = if is_stubborn { @budget_for(@reserve.capacity_um, @remaining_um) } else { @budget() }
-  min(budget + @thousandths(daring(@temperament())), @sprint())
+  min(budget + @thousandths(@risk().daring), @sprint())
 }
 
 // Returns a plan to bridge to the target, or none if that isn't needed or wouldn't pay.
@@ -248,7 +245,7 @@ fn Situation.chase(self, target: Target) -> Plan? {
 
   time_ms = (target.gap_um - shelter.farthest_um).ceil_div(speed - target.motion.speed)
   stake_um = (work - @budget()) * time_ms
-  if stake_um * 100 > @reserve.left_um * stake_percent(@temperament()) { return none }
+  if stake_um * 100 > @reserve.left_um * @risk().stake_percent { return none }
 
   // There has to be road left to shelter on, and enough reserve left to stay there.
   remaining_um = @remaining_um - speed * time_ms
@@ -272,12 +269,12 @@ pub fn Situation.effort_at(self, speed: Speed, ahead: [Stride]) -> Effort {
   @path.effort_at(speed, sheltered_by is not none)
 }
 
-// A runner who was given no reserve has nothing to overreach with.
-fn Situation.temperament(self) -> Temperament {
-  if @runner.temperament is :bold and @runner.reserve_m == 0 {
-    :balanced
-  } else {
-    @runner.temperament
+fn Situation.risk(self) -> Risk {
+  match @runner.temperament {
+    :patient => :low
+    :balanced => :moderate
+    // A runner who was given no reserve has nothing to overreach with.
+    :bold => if @runner.reserve_m == 0 { :moderate } else { :high }
   }
 }
 

@@ -1,6 +1,7 @@
 // The numbers here are written out, so that a change to one of the module's constants is noticed.
 
 import ./course { Stretch }
+import ./runner { Temperament }
 
 const level = Road([Stretch { length_m: 10_000 }])
 
