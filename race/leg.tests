@@ -141,7 +141,7 @@ test "the same holds on the easiest and the hardest of those roads, when the leg
   expect_nothing_wasted(stretch, runner_at(each(160, 260), each(100, 200, 300, 400)))
 }
 
-test "a huge reserve buys no more than a sprint" {
+test "a huge reserve buys no more than the top effort" {
   expect run_alone(flat(1_000), runner_at(200, 10_000)).time_ms
     == run_alone(flat(1_000), runner_at(200, 1_000)).time_ms
 }

@@ -3,12 +3,13 @@
 
 import ./course { Road, um_per_m }
 import ./effort { Effort, Speed }
+import ./pacing { kick_um }
 import ./path { Path }
 import ./reserve { Reserve }
 import ./rules { may_blow_up }
 import ./runner { Runner }
 import ./shelter
-import ./stride { Motion, Move, Stride, tick_ms }
+import ./stride { Motion, Move, Stride }
 
 // What a runner knows of their own race, as a stride begins.
 pub data Situation {
@@ -35,19 +36,6 @@ data Target {
   effort_to_match: Effort,
   effort_to_follow: Effort,
 }
-
-const kick_um = 400 * um_per_m
-
-// Until the kick, runners budget as if the leg were this much longer, which leaves them something
-// to kick with.
-const held_back_um = 1_200 * um_per_m
-
-// But they keep no more than a sprint of this length would spend. It's short of the whole kick, so
-// that the budget rises smoothly into that, and doesn't swing about in the last strides before it.
-const final_sprint_um = 350 * um_per_m
-
-// Nobody plans to work harder than this share of their steady effort, however much they have left.
-const sprint_percent = 115
 
 // Runners take no notice of anyone further ahead than this.
 const sight_um = 100 * um_per_m
@@ -177,7 +165,7 @@ fn Situation.worth_following(self, ahead: [Stride]) -> Target? {
   // Lost ground can only be won back with reserve that goes unspent now, and that there's room to
   // spend later. What's saved below the steady effort doesn't count, as a full reserve loses it.
   budget = @budget()
-  most_to_make_up = min(budget - @reserve.steady, @sprint() - budget)
+  most_to_make_up = min(budget - @reserve.steady, @top_effort() - budget)
 
   for other in reverse ahead {
     gap_um = other.motion.position_at(@clock_ms) - @position_um
@@ -234,14 +222,14 @@ fn Situation.limit_in_pack(self) -> Effort {
   // Once in a pack, one who hangs on takes no account of what they've already spent.
   is_stubborn = @risk().hangs_on and @last.move is :sheltering
   budget = if is_stubborn { @budget_for(@reserve.capacity_um, @remaining_um) } else { @budget() }
-  min(budget + @thousandths(@risk().daring), @sprint())
+  min(budget + @thousandths(@risk().daring), @top_effort())
 }
 
 // Returns a plan to bridge to the target, or none if that isn't needed or wouldn't pay.
 fn Situation.chase(self, target: Target) -> Plan? {
   speed = try Speed.of((target.motion.speed * chase_percent).ceil_div(100))
   work = Path(@runner, @road, target.motion).effort_at(speed, false)
-  if work <= @budget() or work > @sprint() or not @can_pay(work) { return none }
+  if work <= @budget() or work > @top_effort() or not @can_pay(work) { return none }
 
   time_ms = (target.gap_um - shelter.farthest_um).ceil_div(speed - target.motion.speed)
   stake_um = (work - @budget()) * time_ms
@@ -284,25 +272,10 @@ fn Situation.is_kicking(self) -> Bool { @remaining_um <= kick_um }
 
 fn Situation.thousandths(self, count: Int) -> Effort { @reserve.steady * count / 1_000 }
 
-fn Situation.sprint(self) -> Effort { @reserve.steady * sprint_percent / 100 }
+fn Situation.top_effort(self) -> Effort { pacing.top_effort(@reserve.steady) }
 
 fn Situation.budget(self) -> Effort { @budget_for(@reserve.left_um, @remaining_um) }
 
-// Returns the effort that would spread a reserve evenly over the rest of the leg, less what's kept
-// for the kick.
 fn Situation.budget_for(self, reserve_um: Int, remaining_um: Int) -> Effort {
-  extra = if remaining_um <= kick_um {
-    reserve_um / @time_for(remaining_um)
-  } else {
-    most_kept_um = (@sprint() - @reserve.steady) * @time_for(final_sprint_um)
-    max(
-      reserve_um / @time_for(remaining_um + held_back_um),
-      (reserve_um - most_kept_um) / @time_for(remaining_um - final_sprint_um),
-    )
-  }
-
-  min(@reserve.steady + extra, @sprint())
+  pacing.budget(@reserve.steady, @last.speed, reserve_um, remaining_um)
 }
-
-// Even the last stride lasts a whole tick, and has to be paid for.
-fn Situation.time_for(self, distance_um: Int) -> Int { max(distance_um / @last.speed, tick_ms) }
