@@ -18,7 +18,7 @@ pub spec fn is_close_ahead(front: Motion, back: Motion) -> Bool {
 
 // Returns the team of the nearest runner who is close ahead for the whole of the motion.
 // `ahead` has this tick's strides of the runners in front, with the nearest last.
-pub fn find_shelter(motion: Motion, ahead: [Stride]) -> Size? {
+pub inline fn find_shelter(motion: Motion, ahead: [Stride]) -> Size? {
   claim if result is some(team) {
     any other in ahead { other.team == team and is_close_ahead(other.motion, motion) }
   }

@@ -50,14 +50,12 @@ const most_gap_um = 2 * um_per_m
 const nudge = 30
 
 // Speeds are rounded down, so that of an equal runner can take this much less than the budget.
-const rounding = 2
+const rounding_error: Effort = 2
 
 // Each move shifts the budget that the next is judged by, so a runner at the edge of a decision
-// would reverse it every second, but for these margins. They're in thousandths of the steady
-// effort: how much slower a target may get before they're given up, and how much a runner who is
-// dropping back needs to spare before they go back.
-const keeping_margin = 4
-const rejoining_margin = 10
+// would reverse it every second, but for these margins. They're thousandths of the steady effort.
+const keeping_thousandths = 4
+const rejoining_thousandths = 10
 
 // A chaser runs at this share of the target's speed.
 const chase_percent = 103
@@ -95,7 +93,8 @@ pub fn choose_plan(situation: Situation, ahead: [Stride]) -> Plan {
     }
   }
 
-  // But for a nudge to keep the gap, a pack's speed is within the runner's limit on their own road.
+  // But for a nudge of 30 mm/s to keep the gap, a pack's speed is within the runner's limit on
+  // their own road.
   claim if result.move is :sheltering {
     any speed: Speed {
       (result.speed - speed).abs() <= 30
@@ -104,6 +103,8 @@ pub fn choose_plan(situation: Situation, ahead: [Stride]) -> Plan {
   }
 
   // Nor is it more than 0.5% below their steady effort, as they might never get that time back.
+  // This allows 1 mm/s more than the nudge, because a follower's speed is rounded down. That can't
+  // take it over the limit above, but can take it under this one.
   claim if result.move is :sheltering {
     any speed: Speed {
       (result.speed - speed).abs() <= 31
@@ -120,10 +121,12 @@ pub fn choose_plan(situation: Situation, ahead: [Stride]) -> Plan {
 
   if situation.reserve.is_spent { return struggle_on(situation.path, situation.reserve) }
 
-  own_speed = situation.path.speed_for(situation.budget())
+  budget = situation.budget()
+  own_speed = situation.path.speed_for(budget)
   if situation.is_kicking() { return Plan { move: :kicking, speed: own_speed } }
 
-  target = situation.worth_following(ahead) else return Plan { move: :own_pace, speed: own_speed }
+  target = situation.find_target(ahead, budget)
+    else return Plan { move: :own_pace, speed: own_speed }
   if target.gap_um <= shelter.farthest_um {
     return situation.follow(target, ahead) else Plan { move: :dropping_back, speed: own_speed }
   }
@@ -152,50 +155,72 @@ pub fn struggle_on(path: Path, reserve: Reserve) -> Plan {
   Plan { move: :spent, speed: path.speed_for(reserve.steady * spent_percent / 100) }
 }
 
-// Returns the nearest runner in sight who isn't better passed. Shelter makes up for some slowness:
-// a third of what it saves, since a reserve takes back only part of a saving.
-fn Situation.worth_following(self, ahead: [Stride]) -> Target? {
+// Returns the nearest runner in sight who isn't better passed.
+fn Situation.find_target(self, ahead: [Stride], budget: Effort) -> Target? {
   claim if result is some(target) { target.effort_to_match * 1_000 >= @reserve.steady * 995 }
   claim if result is some(target) {
-    target.gap_um <= sight_um and any other in ahead {
-      target.gap_um == other.motion.position_at(@clock_ms) - @position_um
-    }
+    target.gap_um <= sight_um and any other in ahead { target.gap_um == @gap_um(other) }
   }
 
-  // Lost ground can only be won back with reserve that goes unspent now, and that there's room to
-  // spend later. What's saved below the steady effort doesn't count, as a full reserve loses it.
-  budget = @budget()
-  most_to_make_up = min(budget - @reserve.steady, @top_effort() - budget)
-
   for other in reverse ahead {
-    gap_um = other.motion.position_at(@clock_ms) - @position_um
-    if gap_um > sight_um { break }
+    if @gap_um(other) > sight_um { break }
 
-    speed = other.motion.speed
-    path = Path(@runner, @road, other.motion)
-    in_the_open = path.effort_at(speed, false)
-    in_shelter = path.effort_at(speed, true)
-    made_up = min((in_the_open - in_shelter) / 3, most_to_make_up)
-    margin = if other.team == @last.target { @thousandths(keeping_margin) } else { rounding }
-    if in_the_open + made_up + margin >= budget {
-      return Target {
-        team: other.team,
-        gap_um,
-        motion: other.motion,
-        effort_to_match: in_the_open,
-        effort_to_follow: in_shelter,
-      }
-    }
+    target = @size_up(other)
+    if @is_fast_enough(target, budget) { return target }
   }
 
   none
+}
+
+fn Situation.gap_um(self, other: Stride) -> Int {
+  other.motion.position_at(@clock_ms) - @position_um
+}
+
+// Works out what the other's speed would cost this runner, in the open and in shelter.
+fn Situation.size_up(self, other: Stride) -> Target {
+  path = Path(@runner, @road, other.motion)
+  Target {
+    team: other.team,
+    gap_um: @gap_um(other),
+    motion: other.motion,
+    effort_to_match: path.effort_at(other.motion.speed, false),
+    effort_to_follow: path.effort_at(other.motion.speed, true),
+  }
+}
+
+fn Situation.is_fast_enough(self, target: Target, budget: Effort) -> Bool {
+  shortfall = budget - target.effort_to_match - @made_up_by_shelter(target, budget)
+  shortfall <= rounding_error or shortfall <= @keeping_margin(target)
+}
+
+// Shelter makes up for some slowness: a third of what it saves, since a reserve takes back only
+// part of a saving.
+fn Situation.made_up_by_shelter(self, target: Target, budget: Effort) -> Int {
+  // Lost ground can only be won back with reserve that goes unspent now, and that there's room to
+  // spend later. What's saved below the steady effort doesn't count, as a full reserve loses it.
+  most = min(budget - @reserve.steady, @top_effort() - budget)
+  saving: Effort = target.effort_to_match - target.effort_to_follow
+  min(saving / 3, most)
+}
+
+// Returns how far short of the budget a target may fall, for being the one whom the runner is
+// already following or chasing.
+fn Situation.keeping_margin(self, target: Target) -> Effort {
+  if target.team == @last.target { @thousandths(keeping_thousandths) } else { 0 }
+}
+
+// Returns what a runner who is dropping back needs to spare, to follow or chase a target. They need
+// nothing for one whom they'd gain on anyway.
+fn Situation.rejoining_margin(self, target: Target) -> Effort {
+  is_rejoining = @last.move is :dropping_back and target.effort_to_match >= @budget()
+  if is_rejoining { @thousandths(rejoining_thousandths) } else { 0 }
 }
 
 // Returns a plan to sit behind the target, or none if that costs too much.
 fn Situation.follow(self, target: Target, ahead: [Stride]) -> Plan? {
   // A follower slows for a hill on reaching it, and not when the target does.
   matched = @path.speed_for(target.effort_to_match)
-  if @path.effort_at(matched, true) + @spare_needed(target) > @limit_in_pack() { return none }
+  if @path.effort_at(matched, true) + @rejoining_margin(target) > @limit_in_pack() { return none }
 
   gap_um = target.gap_um
   change = if gap_um < least_gap_um { -nudge } else if gap_um > most_gap_um { nudge } else { 0 }
@@ -205,13 +230,6 @@ fn Situation.follow(self, target: Target, ahead: [Stride]) -> Plan? {
   if would_blow_up and not @risk().hangs_on { return none }
 
   Plan { move: :sheltering, speed, target: target.team }
-}
-
-// Returns the effort that the runner has to have in hand to go with the target. They need none for
-// one whom they'd gain on anyway.
-fn Situation.spare_needed(self, target: Target) -> Effort {
-  is_rejoining = @last.move is :dropping_back and target.effort_to_match >= @budget()
-  if is_rejoining { @thousandths(rejoining_margin) } else { 0 }
 }
 
 // Returns the hardest effort that the runner will make to stay in a pack.
@@ -240,7 +258,7 @@ fn Situation.chase(self, target: Target) -> Plan? {
   reserve_um = @reserve.left_um - (work - @reserve.steady) * time_ms
   if remaining_um <= kick_um or reserve_um < 0 { return none }
 
-  effort_to_stay = target.effort_to_follow + @spare_needed(target)
+  effort_to_stay = target.effort_to_follow + @rejoining_margin(target)
   if effort_to_stay > @budget_for(reserve_um, remaining_um) { return none }
 
   Plan { move: :chasing, speed: @path.speed_for(work), target: target.team }
