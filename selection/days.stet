@@ -2,12 +2,13 @@
 // so every lineup meets the same ones.
 
 import random
-import ../race/course { Stretch, Wind }
+import ../race/course { Stretch }
 import ../race/runner { Runner }
 import ../sash { Leg, Team }
-import ./refusal { Refusal, check_course_and_squad, has_good_spread, most_days }
+import ./checks { check_lineup, check_trial }
+import ./limits { most_days, most_runners }
+import ./refusal { Refusal }
 import ./rules { is_lineup, is_trial }
-import ./search { most_runners }
 
 // What lineups are tried against.
 pub data Trial {
@@ -40,8 +41,8 @@ export fn replay(trial: Trial, lineup: [Size], day: Int) -> Race fails Refusal u
   claim if succeeds { result == trial.race_on(day, lineup) }
   claim if succeeds { is_within_spreads(result, trial, lineup) }
 
-  trial.check()
-  trial.check_lineup(lineup, 0)
+  check_trial(trial)
+  check_lineup(trial, lineup, 0)
   if not (0 <= day < trial.days) { fail :unknown_day(day, days: trial.days) }
 
   trial.race_on(day, lineup)
@@ -222,56 +223,5 @@ fn stream_of(day: Day, owner: Owner) -> Int {
 pub proof fn no_two_draws_share_a_stream(day: Day, owner: Owner, other_day: Day, other: Owner) {
   claim if stream_of(day, owner) == stream_of(other_day, other) {
     day == other_day and owner == other
-  }
-}
-
-pub fn Trial.check(self) fails Refusal {
-  claim succeeds == is_trial(self)
-
-  check_course_and_squad(@legs, @squad)
-  if not (1 <= @days <= most_days) { fail :wrong_day_count(days: @days) }
-  if @target_place < 1 { fail :target_above_first(target_place: @target_place) }
-
-  check_rivals(@rivals, @legs.size)
-  check_wind_spread(@legs, @wind_spread_mm_per_s)
-}
-
-fn check_rivals(rivals: [Team], legs: Size) fails Refusal {
-  for rival, team in rivals {
-    if team.lineup.size != legs {
-      fail :wrong_rival_size(rival, runners: team.lineup.size, legs)
-    }
-
-    if team.lineup.find_where(runner => not has_good_spread(runner)) is some(leg) {
-      fail :bad_rival_form_spread(rival, leg, spread: team.lineup[leg].form_spread_ms_per_km)
-    }
-  }
-}
-
-fn check_wind_spread(legs: [Leg], spread: Int) fails Refusal {
-  if spread < 0 { fail :negative_wind_spread(spread) }
-
-  for at, leg in legs {
-    if leg.stretches.find_where(stretch => not has_room_for(spread, stretch)) is some(stretch) {
-      fail :wind_spread_too_wide(leg: at, stretch, spread)
-    }
-  }
-}
-
-fn has_room_for(spread: Int, stretch: Stretch) -> Bool {
-  stretch.headwind_mm_per_s.abs().checked_add(spread) is some(most) and Wind.of(most) is not none
-}
-
-// `index` is where the lineup stands in the caller's list.
-pub fn Trial.check_lineup(self, lineup: [Size], index: Size) fails Refusal {
-  claim succeeds == is_lineup(lineup, @legs.size, @squad.size)
-
-  if lineup.size != @legs.size {
-    fail :wrong_lineup_size(lineup: index, runners: lineup.size, legs: @legs.size)
-  }
-
-  for leg, runner in lineup {
-    if runner >= @squad.size { fail :unknown_runner_in_lineup(lineup: index, leg, runner) }
-    if lineup[..leg].has(runner) { fail :runner_twice(lineup: index, leg, runner) }
   }
 }

@@ -139,50 +139,3 @@ test "draws are even, and independent of one another and of the day before" {
     }
   }
 }
-
-test "a replay is refused for a day that the trial doesn't have, or a bad lineup" {
-  trial = steady_trial()
-  expect replay(trial, [0, 2], 2) succeeds
-  expect replay(trial, [0, 2], 3) fails :unknown_day(day: 3, days: 3)
-  expect replay(trial, [0, 2], -1) fails :unknown_day(day: -1, days: 3)
-  expect replay(trial, [0, 0], 0) fails :runner_twice(lineup: 0, leg: 1, runner: 0)
-}
-
-test "a replay is refused for its lineup before its day" {
-  trial = Trial { ..steady_trial(), squad: runners_of([200, 200]), days: 1 }
-  expect replay(trial, [0, 0], 5) fails :runner_twice(lineup: 0, leg: 1, runner: 0)
-  expect replay(trial, [0, 1], 5) fails :unknown_day(day: 5, days: 1)
-}
-
-test "a form spread is refused if it's negative, or could take a pace past either end" {
-  (seconds, most) = each((160, 40_000), (1_199, 1_000), (120, 0))
-  spread = each(most + 1, -1, Int.max_value(), Int.min_value())
-  runner = Runner { ..runners_of([seconds])[0], form_spread_ms_per_km: most }
-
-  var trial = steady_trial()
-  trial.squad[1] = runner
-  trial.rivals[0].lineup[1] = runner
-  expect replay(trial, [0, 1], 0) succeeds
-
-  trial.rivals[0].lineup[1].form_spread_ms_per_km = spread
-  expect replay(trial, [0, 2], 0) fails :bad_rival_form_spread(rival: 0, leg: 1, spread: _)
-
-  trial.squad[1].form_spread_ms_per_km = spread
-  expect replay(trial, [0, 2], 0) fails :bad_form_spread(runner: 1, spread: _)
-}
-
-test "a wind spread is refused if it's negative, or could take a wind past either end" {
-  var trial = Trial { ..steady_trial(), wind_spread_mm_per_s: 1_000 }
-  trial.legs[1].stretches.push(Stretch { length_m: 5, headwind_mm_per_s: each(-29_000, 29_000) })
-  expect replay(trial, [0, 2], 0) succeeds
-
-  trial.wind_spread_mm_per_s = 1_001
-  expect replay(trial, [0, 2], 0) fails :wind_spread_too_wide(leg: 1, stretch: 1, spread: 1_001)
-
-  trial.legs[0].stretches[0].headwind_mm_per_s = 1
-  trial.wind_spread_mm_per_s = Int.max_value()
-  expect replay(trial, [0, 2], 0) fails :wind_spread_too_wide(leg: 0, stretch: 0, spread: _)
-
-  trial.wind_spread_mm_per_s = -1
-  expect replay(trial, [0, 2], 0) fails :negative_wind_spread(spread: -1)
-}

@@ -1,12 +1,7 @@
-// What's wrong with a request for a shortlist or a trial, and the checks that both make.
+// What's wrong with a request for a shortlist, a trial or a replay.
 
-import ../race/runner { Pace, Runner }
-import ../sash { Leg, Problem, check_course }
-import ./rules { is_course_and_squad, stays_in_range }
-import ./search { most_runners }
-
-pub const most_lineups = 100
-pub const most_days = 1_000
+import ../sash { Problem }
+import ./limits { most_days, most_lineups, most_runners }
 
 // Why there can't be a shortlist, a trial or a replay.
 pub type Refusal =
@@ -74,30 +69,4 @@ Refusal is Shown {
 fn form_spread_text(spread: Int) -> Text {
   fault = if spread < 0 { "is negative" } else { "could take their pace out of its range" }
   "a form spread of {spread}, which {fault}"
-}
-
-pub fn check_course_and_squad(legs: [Leg], squad: [Runner]) fails Refusal {
-  claim succeeds == is_course_and_squad(legs, squad)
-
-  check_course(legs) catch problem { fail :bad_course(problem) }
-  if squad.size > most_runners { fail :squad_too_large(runners: squad.size) }
-  if squad.size < legs.size { fail :squad_too_small(runners: squad.size, legs: legs.size) }
-
-  if squad.find_where(runner => not has_good_spread(runner)) is some(runner) {
-    fail :bad_form_spread(runner, spread: squad[runner].form_spread_ms_per_km)
-  }
-}
-
-pub fn has_good_spread(runner: Runner) -> Bool {
-  claim never panics
-  claim result == stays_in_range(runner)
-
-  (pace, spread) = (runner.pace_ms_per_km, runner.form_spread_ms_per_km)
-
-  // A huge spread fails the first of these, so it can't overflow in the second.
-  spread >= 0 and Pace.of(pace - spread) is not none and Pace.of(pace + spread) is not none
-}
-
-pub fn check_lineup_count(count: Int) fails Refusal {
-  if not (1 <= count <= most_lineups) { fail :wrong_lineup_count(count) }
 }

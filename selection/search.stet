@@ -3,9 +3,8 @@
 
 part search_proof
 
+import ./limits { most_runners }
 import ./rules { is_lineup }
-
-pub const most_runners = 20
 
 pub type SquadSize = Int where 0 <= it <= most_runners
 

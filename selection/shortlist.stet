@@ -4,7 +4,8 @@ import ../race/course { Road }
 import ../race/leg { Entrant, run_leg }
 import ../race/runner { Runner }
 import ../sash { Leg }
-import ./refusal { Refusal, check_course_and_squad, check_lineup_count }
+import ./checks { check_course_and_squad, check_lineup_count }
+import ./refusal { Refusal }
 import ./rules { is_course_and_squad, is_lineup }
 import ./search { Pick, SquadSize, Times, are_the_best, best_lineups }
 

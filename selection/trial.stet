@@ -1,8 +1,9 @@
 // Races lineups over a trial's days, and compares them.
 
 import ../sash { LegResult, run_race }
+import ./checks { check_lineup, check_lineup_count, check_trial }
 import ./days { Trial, replay }
-import ./refusal { Refusal, check_lineup_count }
+import ./refusal { Refusal }
 import ./rules { is_lineup, is_trial }
 
 // How a lineup did on one day, by the true standings.
@@ -68,9 +69,9 @@ export fn run_trial(trial: Trial, lineups: [List<Size>]) -> List<Report> fails R
     every at in 1..result.size { ranks_above(result[at - 1], result[at]) }
   }
 
-  trial.check()
+  check_trial(trial)
   check_lineup_count(lineups.size)
-  for index, lineup in lineups { trial.check_lineup(lineup, index) }
+  for index, lineup in lineups { check_lineup(trial, lineup, index) }
 
   var records = List.filled_by(lineups.size, index => Record {
     index,

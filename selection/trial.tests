@@ -184,65 +184,3 @@ test "with no rivals, every lineup is first on every one of a thousand days" {
     expect report.days_in_place == [1_000] and report.days_on_target == 1_000
   }
 }
-
-test "a trial that can't be run is refused, with its own reason" {
-  trial = steady_trial()
-  expect run_trial(trial, [ac, [0, 0]]) fails :runner_twice(lineup: 1, leg: 1, runner: 0)
-  expect run_trial(trial, [ac, [0]]) fails :wrong_lineup_size(lineup: 1, runners: 1, legs: 2)
-  expect run_trial(trial, [[0, 1, 2]]) fails :wrong_lineup_size(lineup: 0, runners: 3, legs: 2)
-  expect run_trial(trial, [ac, [3, 0]]) fails :unknown_runner_in_lineup(
-    lineup: 1,
-    leg: 0,
-    runner: 3,
-  )
-  expect run_trial(trial, []) fails :wrong_lineup_count(count: 0)
-  expect run_trial(trial, List.filled(101, ac)) fails :wrong_lineup_count(count: 101)
-  expect run_trial(Trial { ..trial, days: 1 }, List.filled(100, ac)).size == 100
-  expect run_trial(Trial { ..trial, days: 0 }, [ac]) fails :wrong_day_count(days: 0)
-  expect run_trial(Trial { ..trial, days: 1_001 }, [ac]) fails :wrong_day_count(days: 1_001)
-  expect run_trial(Trial { ..trial, target_place: 0 }, [ac]) fails :target_above_first(
-    target_place: 0
-  )
-  expect run_trial(Trial { ..trial, legs: [] }, [[]]) fails :bad_course(:no_legs)
-
-  rivals = trial.rivals + [Team { lineup: runners_of([200]) }]
-  expect run_trial(Trial { ..trial, rivals }, [ac]) fails :wrong_rival_size(
-    rival: 1,
-    runners: 1,
-    legs: 2,
-  )
-}
-
-test "a trial's faults are found in order: days, target, rivals, wind, and then the lineups" {
-  var trial = Trial {
-    ..steady_trial(),
-    squad: runners_of([200, 200]),
-    rivals: [Team { lineup: runners_of([200]) }],
-    days: 0,
-    target_place: 0,
-    wind_spread_mm_per_s: -1,
-  }
-
-  expect run_trial(trial, []) fails :wrong_day_count(days: 0)
-  trial.days = 1
-  expect run_trial(trial, []) fails :target_above_first(target_place: 0)
-  trial.target_place = 1
-  expect run_trial(trial, []) fails :wrong_rival_size(rival: 0, runners: 1, legs: 2)
-  trial.rivals = steady_trial().rivals
-  expect run_trial(trial, []) fails :negative_wind_spread(spread: -1)
-  trial.wind_spread_mm_per_s = 0
-  expect run_trial(trial, []) fails :wrong_lineup_count(count: 0)
-}
-
-test "a trial is run with the widest spreads that fit, and refused with any wider" {
-  var trial = Trial { ..steady_trial(), wind_spread_mm_per_s: 1_000 }
-  trial.squad[2].form_spread_ms_per_km = 40_000
-  trial.legs[1].stretches[0].headwind_mm_per_s = -29_000
-  expect run_trial(trial, [ac]) succeeds
-
-  trial.wind_spread_mm_per_s = 1_001
-  expect run_trial(trial, [ac]) fails :wind_spread_too_wide(leg: 1, stretch: 0, spread: 1_001)
-
-  trial.squad[2].form_spread_ms_per_km = 40_001
-  expect run_trial(trial, [ac]) fails :bad_form_spread(runner: 2, spread: 40_001)
-}
