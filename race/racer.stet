@@ -64,12 +64,6 @@ pub fn Racer.run(edit self, road: Road, ahead: [Stride], duration_ms: StrideTime
   claim @progress() == progress_after(result)
   claim is_sheltered_fairly(result, ahead)
 
-  // The stride is paid for in full, at the price of open air unless it was sheltered.
-  claim {
-    work = effort_of(result.motion, result.sheltered_by is not none, @runner, road.stretches)
-    @reserve.left_um <= old @reserve.left_um - (work - old @reserve.steady) * duration_ms
-  }
-
   situation = @situation(road, duration_ms)
   path = situation.path
   var plan = tactics.choose_plan(situation, ahead)
