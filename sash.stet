@@ -2,30 +2,18 @@
 //
 // Teams, runners and legs are known by their positions in the caller's lists, counted from 0.
 
-import ./race/course { Road, Stretch }
+import ./race/course { Road }
+import ./race/entries { Leg, Problem, Team, check_entries }
 import ./race/exchange { Cutoff, Exchange }
 import ./race/leg { Entrant, run_leg }
 import ./race/official { OfficialTimes }
 import ./race/rules { is_fair_leg }
-import ./race/runner { Runner }
 import ./race/standings { Standing, Tally, has_ties_in_order, is_ranking, rank }
 import ./race/timing { Run }
 
 // These bring in the other exports.
 import ./selection/shortlist
 import ./selection/trial
-
-pub data Leg {
-  // The road, in the order that it's run.
-  stretches: List<Stretch>,
-  // The cutoff at the exchange where this leg begins. The first leg can't have one.
-  cutoff: Cutoff? = none,
-}
-
-pub data Team {
-  // One runner for each leg, in order.
-  lineup: List<Runner>,
-}
 
 pub data LegResult {
   // How each team began this leg. It's empty for the first leg, which begins at the gun.
@@ -36,27 +24,6 @@ pub data LegResult {
   standings: List<Standing>,
   // Each team's times in whole seconds, in the same order as the runs.
   official_times: List<OfficialTimes>,
-}
-
-// Why a race can't be run.
-pub type Problem =
-  | no_teams
-  | no_legs
-  | cutoff_on_first_leg
-  | leg_without_road(leg: Size)
-  | wrong_lineup_size(team: Size, runners: Size, legs: Size)
-
-Problem is Shown {
-  fn text(self) -> Text {
-    match self {
-      :no_teams => "the race has no teams"
-      :no_legs => "the course has no legs"
-      :cutoff_on_first_leg => "the first leg starts at the gun, so it can't have a cutoff"
-      :leg_without_road(leg) => "the leg at index {leg} has no stretches"
-      :wrong_lineup_size(team, runners, legs) =>
-        "the team at index {team} has a lineup of {runners}, and the course needs {legs}"
-    }
-  }
 }
 
 // Runs the whole race, and returns a result for each leg. The last one has the final standings.
@@ -252,20 +219,4 @@ spec fn starts_fairly(leg: LegResult, previous: LegResult, cutoff: Cutoff?) -> B
       and leg.exchanges[team].left_ms == run.start_ms
       and leg.exchanges[team].is_sash_passed == (run.start_ms == arrivals_ms[team])
   }
-}
-
-fn check_entries(legs: [Leg], teams: [Team]) fails Problem {
-  if teams.is_empty() { fail :no_teams }
-  check_course(legs)
-
-  if teams.find_where(team => team.lineup.size != legs.size) is some(team) {
-    fail :wrong_lineup_size(team, runners: teams[team].lineup.size, legs: legs.size)
-  }
-}
-
-pub fn check_course(legs: [Leg]) fails Problem {
-  if legs.is_empty() { fail :no_legs }
-  if legs[0].cutoff is not none { fail :cutoff_on_first_leg }
-
-  if legs.find_where(leg => leg.stretches.is_empty()) is some(leg) { fail :leg_without_road(leg) }
 }

@@ -1,5 +1,7 @@
+import ./race/course { Stretch }
 import ./race/fields { AnyRoad, AnyRunner }
 import ./race/model { run_leg_plainly }
+import ./race/runner { Runner }
 
 fn kilometre(cutoff: Cutoff? = none) -> Leg {
   Leg { stretches: [Stretch { length_m: 1_000 }], cutoff }

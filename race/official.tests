@@ -1,5 +1,6 @@
-import ../sash { Leg, LegResult, Team, run_race }
+import ../sash { LegResult, run_race }
 import ../selection/cases { flat, runners_of }
+import ./entries { Leg, Team }
 
 fn race(legs: [Leg], paces_s: [List<Int>]) -> List<LegResult> {
   run_race(legs, paces_s.map(seconds => Team { lineup: runners_of(seconds) }))

@@ -2,8 +2,8 @@
 // reserve, so each kilometre takes just the seconds that are given.
 
 import ../race/course { Stretch }
+import ../race/entries { Leg, Team }
 import ../race/runner { Runner }
-import ../sash { Leg, Team }
 import ./days { Trial }
 
 pub fn flat(length_m: course.StretchLength) -> Leg { Leg { stretches: [Stretch { length_m }] } }

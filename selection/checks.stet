@@ -2,8 +2,8 @@
 // A shortlist checks its own conditions, since that takes a search.
 
 import ../race/course { Stretch, Wind }
+import ../race/entries { Leg, Team, check_course }
 import ../race/runner { Pace, Runner }
-import ../sash { Leg, Team, check_course }
 import ./days { Trial }
 import ./limits { most_days, most_lineups, most_runners }
 import ./refusal { Refusal }

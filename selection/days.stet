@@ -4,8 +4,8 @@
 part days_proof
 
 import ../race/course { Stretch }
+import ../race/entries { Leg, Team }
 import ../race/runner { Runner }
-import ../sash { Leg, Team }
 import ./checks { check_lineup, check_trial }
 import ./draws { draw }
 import ./refusal { Refusal }

@@ -1,6 +1,6 @@
 // What's wrong with a request for a shortlist, a trial or a replay.
 
-import ../sash { Problem }
+import ../race/entries { Problem }
 import ./limits { most_days, most_lineups, most_runners }
 
 // Why there can't be a shortlist, a trial or a replay.

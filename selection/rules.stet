@@ -3,8 +3,8 @@
 // change them too.
 
 import ../race/course { Stretch }
+import ../race/entries { Leg }
 import ../race/runner { Runner }
-import ../sash { Leg }
 import ./days { Race, Trial }
 
 pub spec fn is_course_and_squad(legs: [Leg], squad: [Runner]) -> Bool {

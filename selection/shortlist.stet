@@ -1,9 +1,9 @@
 // Lists the lineups that are best on paper, where each runner races their leg alone.
 
 import ../race/course { Road }
+import ../race/entries { Leg }
 import ../race/leg { Entrant, run_leg }
 import ../race/runner { Runner }
-import ../sash { Leg }
 import ./checks { check_course_and_squad, check_lineup_count }
 import ./refusal { Refusal }
 import ./rules { is_course_and_squad, is_lineup }

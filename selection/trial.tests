@@ -1,5 +1,5 @@
+import ../race/entries { Leg, Team }
 import ../race/runner { Runner }
-import ../sash { Leg, Team }
 import ./cases { flat, runners_of, spell, steady_trial, varied_trial }
 import ./days { replay }
 
