@@ -1,6 +1,6 @@
-import ../sash { LegResult, run_race }
 import ../selection/cases { flat, runners_of }
 import ./entries { Leg, Team }
+import ./relay { LegResult, run_race }
 
 fn race(legs: [Leg], paces_s: [List<Int>]) -> List<LegResult> {
   run_race(legs, paces_s.map(seconds => Team { lineup: runners_of(seconds) }))

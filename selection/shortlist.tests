@@ -1,7 +1,7 @@
 import ../race/course { Stretch }
 import ../race/entries { Team }
 import ../race/fields { AnyRoad, AnyRunner }
-import ../sash { run_race }
+import ../race/relay { run_race }
 import ./cases { flat, runners_of, spell, trio, two_legs }
 
 fn names(picks: [Pick]) -> List<Text> { picks.map(pick => spell(pick.lineup)) }

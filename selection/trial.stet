@@ -1,6 +1,6 @@
 // Races lineups over a trial's days, and compares them.
 
-import ../sash { LegResult, run_race }
+import ../race/relay { LegResult, run_race }
 import ./checks { check_lineup, check_lineup_count, check_trial }
 import ./days { Trial, replay }
 import ./refusal { Refusal }

@@ -1,7 +1,8 @@
-import ./race/course { Stretch }
-import ./race/fields { AnyRoad, AnyRunner }
-import ./race/model { run_leg_plainly }
-import ./race/runner { Runner }
+import ./course { Stretch }
+import ./exchange { Cutoff }
+import ./fields { AnyRoad, AnyRunner }
+import ./model { run_leg_plainly }
+import ./runner { Runner }
 
 fn kilometre(cutoff: Cutoff? = none) -> Leg {
   Leg { stretches: [Stretch { length_m: 1_000 }], cutoff }
