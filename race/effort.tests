@@ -1,8 +1,9 @@
 import ./course { Ahead }
 import ./path { Path }
+import ./samples { runner_at }
 
 // This runner's steady speed is 5 m/s.
-const ordinary = Runner { pace_ms_per_km: 200_000, reserve_m: 0 }
+const ordinary = runner_at(200)
 
 fn speed_on(runner: Runner, grade: course.Grade, headwind: course.Wind = 0) -> Speed {
   stretch = Stretch { length_m: 1, grade_m_per_km: grade, headwind_mm_per_s: headwind }

@@ -1,18 +1,9 @@
 import ./course { Stretch }
 import ./effort { Ground }
+import ./entries { Leg }
 import ./fields { AnyRunner, AnyStretch }
+import ./samples { flat, moves, run_alone, run_together, runner_at }
 import ./stride
-
-fn flat(length_m: course.StretchLength) -> Road { Road([Stretch { length_m }]) }
-
-// At 200 seconds a kilometre, a runner covers 5 m/s.
-fn runner_at(seconds_per_km: Int, reserve_m: runner.ReserveSize = 0) -> Runner {
-  Runner { pace_ms_per_km: seconds_per_km * 1_000, reserve_m }
-}
-
-fn run_alone(road: Road, who: Runner, start_ms: Int = 0) -> Run {
-  run_leg(road, [Entrant { runner: who, start_ms }])[0]
-}
 
 test "a runner with no reserve holds their pace, with a split at each kilometre and the line" {
   run = run_alone(flat(2_500), runner_at(200))
@@ -35,22 +26,24 @@ test "a start partway through a second gains and loses nothing" {
 }
 
 test "each stretch slows or speeds only its own part of the leg" {
-  road = Road([
-    Stretch { length_m: 1_000 },
-    Stretch { length_m: 1_000, grade_m_per_km: 50 },
-    Stretch { length_m: 1_000, grade_m_per_km: -50 },
-  ])
+  leg = Leg {
+    stretches: [
+      Stretch { length_m: 1_000 },
+      Stretch { length_m: 1_000, grade_m_per_km: 50 },
+      Stretch { length_m: 1_000, grade_m_per_km: -50 },
+    ],
+  }
 
   // These are run at 5,000, 4,235 and 5,354 mm/s, which comes to 622.9 seconds.
-  seconds = run_alone(road, runner_at(200)).splits.map(split => split.elapsed_ms / 1_000)
+  seconds = run_alone(leg, runner_at(200)).splits.map(split => split.elapsed_ms / 1_000)
   expect seconds == [200, 436, 622]
 }
 
 test "a stretch that's shorter than a stride is never stepped over" {
   wall = Stretch { length_m: 4, grade_m_per_km: 300 }
   times_ms = [100, 101].map(length_m => {
-    road = Road([Stretch { length_m }, wall, Stretch { length_m: 196 - length_m }])
-    run_alone(road, runner_at(200)).time_ms
+    leg = Leg { stretches: [Stretch { length_m }, wall, Stretch { length_m: 196 - length_m }] }
+    run_alone(leg, runner_at(200)).time_ms
   })
 
   // The flat takes 39.2 seconds, and the wall just under 1.7, wherever the seconds begin.
@@ -75,7 +68,7 @@ test "however short the hills, a lone runner's time is what every metre of them 
   due_ms = work_um / effort.steady_effort(who)
 
   // Speeds are whole millimetres a second, and these are all above 1,000.
-  expect (run_alone(Road(stretches), who).time_ms - due_ms).abs() <= due_ms / 1_000
+  expect (run_alone(Leg { stretches }, who).time_ms - due_ms).abs() <= due_ms / 1_000
 }
 
 test "a lone runner spends the reserve evenly, and kicks with the last of it" {
@@ -118,7 +111,7 @@ fn expect_nothing_wasted(stretch: Stretch, who: Runner) {
   var speed = 1
   while Ground(who, stretch).effort_at(speed + 1, false) <= limit { speed += 1 }
 
-  run = run_alone(Road([stretch]), who)
+  run = run_alone(Leg { stretches: [stretch] }, who)
   left_mm = run.splits[run.splits.size - 1].reserve_mm
   expect left_mm < 10_000 or run.time_ms <= stretch.length_m * 1_000_000 / speed + 500
 }
@@ -146,11 +139,6 @@ test "a huge reserve buys no more than the top effort" {
     == run_alone(flat(1_000), runner_at(200, 1_000)).time_ms
 }
 
-// Races these runners, each of whom starts at the time that's beside them.
-fn run_together(road: Road, starters: [(Runner, Int)]) -> List<Run> {
-  run_leg(road, starters.map(((who, start_ms)) => Entrant { runner: who, start_ms }))
-}
-
 test "a runner just behind another is sheltered, and the one in front gains nothing" {
   // With no reserve to save up, the follower never gets past.
   who = runner_at(200)
@@ -175,8 +163,6 @@ test "a runner who has finished, or is still waiting, shelters nobody" {
   runs = run_together(flat(100), [(runner_at(200), 0), (runner_at(200), 60_000)])
   expect runs.map(run => (run.time_ms, run.sheltered_ms)) == [(20_000, 0), (20_000, 0)]
 }
-
-fn moves(run: Run) -> List<stride.Move> { run.spells.map(spell => spell.move) }
 
 test "equal runners who start level fall into a pack, and all beat their time alone" {
   who = runner_at(180, 250)
@@ -204,9 +190,9 @@ test "two runners who are close in pace take turns in front, at the places on re
 }
 
 test "an equal runner is followed in any headwind, even with no reserve or too much" {
-  road = Road([Stretch { length_m: 1_500, headwind_mm_per_s: each(0..=8) * 1_000 }])
+  leg = flat(1_500, headwind_mm_per_s: each(0..=8) * 1_000)
   who = runner_at(180, each(0, 1_000))
-  expect moves(run_together(road, [(who, 0), (who, 300)])[1]).has(:sheltering)
+  expect moves(run_together(leg, [(who, 0), (who, 300)])[1]).has(:sheltering)
 }
 
 test "of runners who start level, the faster goes in front, whichever was entered first" {
@@ -236,15 +222,18 @@ test "a slightly slower runner holds on in shelter, and a much slower one lets g
 
 test "a headwind keeps a runner in the pack who would be dropped on a still day" {
   starters = [180, 189].map(pace => (runner_at(pace, 250), 0))
-  windy = Road([Stretch { length_m: 10_000, headwind_mm_per_s: 5_000 }])
+  windy = flat(10_000, headwind_mm_per_s: 5_000)
   expect run_together(windy, starters)[1].splits[4].sheltered_by == 0
   expect run_together(flat(10_000), starters)[1].splits[4].sheltered_by is none
 }
 
 test "a climb splits a pack into the good climbers and the poor ones" {
-  road = Road([Stretch { length_m: 3_000 }, Stretch { length_m: 5_000, grade_m_per_km: 60 }])
+  leg = Leg {
+    stretches: [Stretch { length_m: 3_000 }, Stretch { length_m: 5_000, grade_m_per_km: 60 }],
+  }
+
   starters = [130, 130, 80, 80].map(climbing => (Runner { ..runner_at(180, 250), climbing }, 0))
-  runs = run_together(road, starters)
+  runs = run_together(leg, starters)
   expect runs.map(run => run.splits[1].sheltered_by) == [none, 0, 1, 2]
   expect runs.count(run => run.splits[3].sheltered_by is none) == 2
   expect runs[2].splits[3].elapsed_ms - runs[1].splits[3].elapsed_ms > 10_000
@@ -269,34 +258,34 @@ test "of any two on a flat leg, the one who's faster alone loses at most 0.5%, u
   start_gap_ms: StartGap,
   drawn: [(UsualReserve, runner.Temperament); 2],
 ) {
-  road = Road([Stretch { length_m, headwind_mm_per_s }])
+  leg = flat(length_m, headwind_mm_per_s)
   paces = [pace, (pace + pace_gap).clamp(160_000, 260_000)]
   pair = List.filled_by(2, at => {
     Runner { pace_ms_per_km: paces[at], reserve_m: drawn[at].0, temperament: drawn[at].1 }
   })
 
-  alone_ms = pair.map(who => run_alone(road, who).time_ms)
+  alone_ms = pair.map(who => run_alone(leg, who).time_ms)
   faster = if alone_ms[0] <= alone_ms[1] { 0 } else { 1 }
   if pair[faster].temperament is :bold { return }
 
-  runs = run_together(road, [(pair[faster], start_gap_ms), (pair[1 - faster], 0)])
+  runs = run_together(leg, [(pair[faster], start_gap_ms), (pair[1 - faster], 0)])
   expect runs[0].time_ms * 1_000 <= alone_ms[faster] * 1_005
 }
 
 test "the same holds just behind anyone a little slower, whether the reserve is none or too much" {
   (length_m, headwind_mm_per_s) = each((3_000, 0), (3_000, 8_000), (12_000, 4_000))
-  road = Road([Stretch { length_m, headwind_mm_per_s }])
+  leg = flat(length_m, headwind_mm_per_s)
   who = runner_at(180, each(0, 50, 280, 400))
-  alone_ms = run_alone(road, who).time_ms
+  alone_ms = run_alone(leg, who).time_ms
   for pace_gap in [600, 1_200, 2_500, 5_000] {
     slower = Runner { ..who, pace_ms_per_km: 180_000 + pace_gap }
-    expect run_together(road, [(who, 300), (slower, 0)])[0].time_ms * 1_000 <= alone_ms * 1_005
+    expect run_together(leg, [(who, 300), (slower, 0)])[0].time_ms * 1_000 <= alone_ms * 1_005
   }
 }
 
 // Returns the run of someone who starts some seconds behind a runner who is just as good.
 fn run_behind(seconds: Int, temperament: runner.Temperament, length_m: Int = 10_000) -> Run {
-  who = Runner { ..runner_at(180, 250), temperament }
+  who = runner_at(180, 250, temperament)
   run_together(flat(length_m), [(who, 0), (who, seconds * 1_000)])[1]
 }
 
@@ -329,18 +318,18 @@ test "nobody chases a runner whose pace they couldn't hold" {
 
 // The steps are small enough to land on each pace at which one move gives way to another.
 test "on an even road, nobody keeps changing their mind, whatever the pace of the runner ahead" {
-  road = Road([Stretch { length_m: 5_000, headwind_mm_per_s: each(-3_000, 0, 5_000) }])
-  who = Runner { ..runner_at(180, 250), temperament: each(runner.Temperament.all) }
+  leg = flat(5_000, headwind_mm_per_s: each(-3_000, 0, 5_000))
+  who = runner_at(180, 250, each(runner.Temperament.all))
   start_ms = each(300, 3_000)
   for pace_ms_per_km in 172_000..186_000 by 250 {
-    runs = run_together(road, [(Runner { pace_ms_per_km, reserve_m: 250 }, 0), (who, start_ms)])
+    runs = run_together(leg, [(Runner { pace_ms_per_km, reserve_m: 250 }, 0), (who, start_ms)])
     expect runs.all(run => run.spells.size <= 10)
   }
 }
 
 // Returns the run of someone who starts level with a runner of three minutes a kilometre.
 fn run_with_star(seconds_per_km: Int, temperament: runner.Temperament) -> Run {
-  who = Runner { ..runner_at(seconds_per_km, 250), temperament }
+  who = runner_at(seconds_per_km, 250, temperament)
   run_together(flat(10_000), [(runner_at(180, 250), 0), (who, 0)])[1]
 }
 
@@ -356,7 +345,7 @@ test "a bold runner who hangs on too long blows up, and loses to a patient one" 
 
 test "a bold runner with no reserve doesn't blow up at the gun, and races as a balanced one" {
   races = [runner.Temperament.bold, :balanced].map(temperament => {
-    run_together(flat(10_000), [(Runner { ..runner_at(180), temperament }, 0), (runner_at(178), 0)])
+    run_together(flat(10_000), [(runner_at(180, 0, temperament), 0), (runner_at(178), 0)])
   })
 
   expect races[0].all(run => not moves(run).has(:spent))
@@ -374,12 +363,14 @@ test "a balanced runner overspends for a while, and then lets go in time" {
 }
 
 test "a change of slope doesn't by itself shake anyone out of a pack" {
-  road = Road(List.filled_by(20, index => Stretch {
-    length_m: 250,
-    grade_m_per_km: index % 2 * 60 - 30,
-  }))
+  leg = Leg {
+    stretches: List.filled_by(20, index => Stretch {
+      length_m: 250,
+      grade_m_per_km: index % 2 * 60 - 30,
+    }),
+  }
 
-  runs = run_together(road, [180, 185, 185, 185].map(pace => (runner_at(pace, 250), 0)))
+  runs = run_together(leg, [180, 185, 185, 185].map(pace => (runner_at(pace, 250), 0)))
   for run in runs[1..] {
     // In the last 100 m before the kick, they may pull out to spend what the kick couldn't.
     expect run.spells[0].move == :sheltering and run.spells[1].from_m > 4_500
@@ -461,7 +452,7 @@ test "the same holds for a full field on a long leg, in which every move is made
   }))
 
   entrants = List.filled_by(21, team => Entrant {
-    runner: Runner { ..runner_at(175 + team, 200), temperament: runner.Temperament.all[team % 3] },
+    runner: runner_at(175 + team, 200, runner.Temperament.all[team % 3]),
     start_ms: team % 4 * 1_700,
   })
 
@@ -472,10 +463,10 @@ test "in any leg, a bold runner with no reserve races just as a balanced one, an
   stretches: [AnyStretch; 3],
   starters: [(AnyRunner, Delay); 4],
 ) {
-  road = Road(stretches.map(drawn => drawn.stretch()))
+  leg = Leg { stretches: stretches.map(drawn => drawn.stretch()) }
   field = starters.map(((who, start_ms)) => (who.runner(), Int(start_ms)))
   races = [runner.Temperament.bold, :balanced].map(temperament => {
-    run_together(road, field + [(Runner { ..runner_at(186), temperament }, field[0].1)])
+    run_together(leg, field + [(runner_at(186, 0, temperament), field[0].1)])
   })
 
   expect not moves(races[0][4]).has(:spent)

@@ -1,9 +1,9 @@
-import ../selection/cases { flat, runners_of }
-import ./entries { Leg, Team }
+import ./entries { Leg }
 import ./relay { LegResult, run_race }
+import ./samples { flat, team_at }
 
 fn race(legs: [Leg], paces_s: [List<Int>]) -> List<LegResult> {
-  run_race(legs, paces_s.map(seconds => Team { lineup: runners_of(seconds) }))
+  run_race(legs, paces_s.map(seconds => team_at(seconds)))
 }
 
 fn exact_ms(results: [LegResult], team: Size) -> List<Int> {
@@ -39,7 +39,7 @@ test "two fractions that come to more than a second are both rounded up" {
 }
 
 test "after a cutoff start, official times are true times and not the race clock's" {
-  legs = [flat(1_000), Leg { ..flat(2_001), cutoff: :behind_leader_ms(60_000) }]
+  legs = [flat(1_000), flat(2_001, cutoff: :behind_leader_ms(60_000))]
   results = race(legs, [[250, 160], [160, 200]])
   expect not results[1].exchanges[0].is_sash_passed
   expect results[1].runs[0].finish_ms < results[1].runs[1].finish_ms

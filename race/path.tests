@@ -1,11 +1,12 @@
+import ./samples { runner_at }
+
 // The tailwind cancels all drag. A metre of these costs 1, 1.2 and 0.85.
 const hills = Road([0, 50, -100].map(grade_m_per_km => {
   Stretch { length_m: 2, grade_m_per_km, headwind_mm_per_s: -30_000 }
 }))
 
 fn path_from(from_um: Int, duration_ms: StrideTime = 1_000) -> Path {
-  runner = Runner { pace_ms_per_km: 200_000, reserve_m: 0 }
-  Path(runner, hills, Motion { start_ms: 0, duration_ms, from_um, speed: 1 })
+  Path(runner_at(200), hills, Motion { start_ms: 0, duration_ms, from_um, speed: 1 })
 }
 
 test "a stride pays for its share of each stretch that it covers" {

@@ -3,22 +3,14 @@ import ./exchange { Cutoff }
 import ./fields { AnyRoad, AnyRunner }
 import ./model { run_leg_plainly }
 import ./runner { Runner }
-
-fn kilometre(cutoff: Cutoff? = none) -> Leg {
-  Leg { stretches: [Stretch { length_m: 1_000 }], cutoff }
-}
-
-// These runners have no reserve, so each kilometre takes just the seconds that are given.
-fn team_of(seconds: [Int]) -> Team {
-  Team { lineup: seconds.map(time => Runner { pace_ms_per_km: time * 1_000, reserve_m: 0 }) }
-}
+import ./samples { flat, rolling, run_alone, runner_at, team_at }
 
 fn starts_and_finishes(results: [LegResult], team: Size) -> List<(Int, Int)> {
   results.map(leg => (leg.runs[team].start_ms, leg.runs[team].finish_ms))
 }
 
 test "each runner sets off as the sash arrives" {
-  results = run_race([kilometre(), kilometre(), kilometre()], [team_of([200, 250, 160])])
+  results = run_race([flat(1_000), flat(1_000), flat(1_000)], [team_at([200, 250, 160])])
   expect starts_and_finishes(results, 0) == [(0, 200_000), (200_000, 450_000), (450_000, 610_000)]
   expect results[0].exchanges == []
   expect results[1].exchanges
@@ -26,16 +18,16 @@ test "each runner sets off as the sash arrives" {
 }
 
 test "a late runner still finishes the leg, after their teammate has left" {
-  legs = [kilometre(), kilometre(:behind_leader_ms(60_000))]
-  results = run_race(legs, [team_of([200, 200]), team_of([400, 250])])
+  legs = [flat(1_000), flat(1_000, cutoff: :behind_leader_ms(60_000))]
+  results = run_race(legs, [team_at([200, 200]), team_at([400, 250])])
   expect starts_and_finishes(results, 1) == [(0, 400_000), (260_000, 510_000)]
   expect results[1].exchanges[1]
     == Exchange { arrived_ms: 400_000, left_ms: 260_000, is_sash_passed: false }
 }
 
 test "a team that was sent off early can cross the line first and still lose" {
-  legs = [kilometre(), kilometre(:behind_leader_ms(60_000))]
-  results = run_race(legs, [team_of([400, 125]), team_of([200, 250])])
+  legs = [flat(1_000), flat(1_000, cutoff: :behind_leader_ms(60_000))]
+  results = run_race(legs, [team_at([400, 125]), team_at([200, 250])])
   expect results[1].runs.map(run => run.finish_ms) == [385_000, 450_000]
   expect results[1].standings == [
     Standing { team: 1, time_ms: 450_000, place: 1, road_place: 2, has_own_sash: true },
@@ -44,22 +36,26 @@ test "a team that was sent off early can cross the line first and still lose" {
 }
 
 test "a team that was cut off carries the spare sash to the finish" {
-  legs = [kilometre(), kilometre(:at_ms(100_000)), kilometre()]
-  results = run_race(legs, [team_of([200, 200, 200])])
+  legs = [flat(1_000), flat(1_000, cutoff: :at_ms(100_000)), flat(1_000)]
+  results = run_race(legs, [team_at([200, 200, 200])])
   expect results[2].exchanges[0].is_sash_passed
   expect results.map(leg => (leg.standings[0].time_ms, leg.standings[0].has_own_sash))
     == [(200_000, true), (400_000, false), (600_000, false)]
 }
 
 test "cutoffs that go backward are obeyed as they're given" {
-  legs = [kilometre(), kilometre(:at_ms(100_000)), kilometre(:at_ms(0))]
-  results = run_race(legs, [team_of([200, 200, 200])])
+  legs = [flat(1_000), flat(1_000, cutoff: :at_ms(100_000)), flat(1_000, cutoff: :at_ms(0))]
+  results = run_race(legs, [team_at([200, 200, 200])])
   expect starts_and_finishes(results, 0) == [(0, 200_000), (100_000, 300_000), (0, 200_000)]
 }
 
 test "a cutoff behind the leader counts from the first on the road, who may not lead the standings" {
-  legs = [kilometre(), kilometre(:behind_leader_ms(60_000)), kilometre(:behind_leader_ms(10_000))]
-  results = run_race(legs, [team_of([400, 125, 200]), team_of([200, 250, 200])])
+  legs = [
+    flat(1_000),
+    flat(1_000, cutoff: :behind_leader_ms(60_000)),
+    flat(1_000, cutoff: :behind_leader_ms(10_000)),
+  ]
+  results = run_race(legs, [team_at([400, 125, 200]), team_at([200, 250, 200])])
   expect results[1].standings[0].team == 1
   expect results[2].exchanges[1]
     == Exchange { arrived_ms: 450_000, left_ms: 395_000, is_sash_passed: false }
@@ -67,36 +63,36 @@ test "a cutoff behind the leader counts from the first on the road, who may not 
 
 test "runners on different legs never shelter one another" {
   // The second leg starts 1.5 m behind the first, at the same pace.
-  results = run_race([kilometre(), kilometre(:at_ms(300))], [team_of([200, 200])])
+  results = run_race([flat(1_000), flat(1_000, cutoff: :at_ms(300))], [team_at([200, 200])])
   expect results.map(leg => leg.runs[0].sheltered_ms) == [0, 0]
 }
 
 test "a single race ignores spreads, even those that a trial would refuse" {
-  var team = team_of([200])
+  var team = team_at([200])
   team.lineup[0].form_spread_ms_per_km = each(5_000, -1, Int.max_value())
-  expect run_race([kilometre()], [team]) == run_race([kilometre()], [team_of([200])])
+  expect run_race([flat(1_000)], [team]) == run_race([flat(1_000)], [team_at([200])])
 }
 
 test "a race that can't be run is refused, with the reason" {
-  pair = team_of([200, 200])
-  expect run_race([kilometre()], []) fails :no_teams
+  pair = team_at([200, 200])
+  expect run_race([flat(1_000)], []) fails :no_teams
   expect run_race([], [pair]) fails :no_legs
-  expect run_race([kilometre(:at_ms(5)), kilometre()], [pair]) fails :cutoff_on_first_leg
-  expect run_race([kilometre(), Leg { stretches: [] }], [pair]) fails :leg_without_road(leg: 1)
-  expect run_race([kilometre(), kilometre()], [pair, team_of([200])]) fails :wrong_lineup_size(
+  expect run_race([flat(1_000, cutoff: :at_ms(5)), flat(1_000)], [pair]) fails :cutoff_on_first_leg
+  expect run_race([flat(1_000), Leg { stretches: [] }], [pair]) fails :leg_without_road(leg: 1)
+  expect run_race([flat(1_000), flat(1_000)], [pair, team_at([200])]) fails :wrong_lineup_size(
     team: 1,
     runners: 1,
     legs: 2,
   )
-  expect run_race([kilometre()], [pair]) fails :wrong_lineup_size(team: 0, runners: 2, legs: 1)
+  expect run_race([flat(1_000)], [pair]) fails :wrong_lineup_size(team: 0, runners: 2, legs: 1)
 }
 
 test "a race's faults are found in order: no teams, the cutoff, the road, and then the lineups" {
   expect run_race([], []) fails :no_teams
 
-  (no_road, nobody) = (Leg { stretches: [] }, team_of([]))
-  expect run_race([kilometre(:at_ms(5)), no_road], [nobody]) fails :cutoff_on_first_leg
-  expect run_race([kilometre(), no_road], [nobody]) fails :leg_without_road(leg: 1)
+  (no_road, nobody) = (Leg { stretches: [] }, team_at([]))
+  expect run_race([flat(1_000, cutoff: :at_ms(5)), no_road], [nobody]) fails :cutoff_on_first_leg
+  expect run_race([flat(1_000), no_road], [nobody]) fails :leg_without_road(leg: 1)
 }
 
 test "each reason is put in words" {
@@ -241,7 +237,7 @@ test "the same holds for a full field on long legs, whose splits show every kind
 test "a leg's stretches are run in the order that they're given" {
   climb = Stretch { length_m: 1_000, grade_m_per_km: 50 }
   legs = [Leg { stretches: [Stretch { length_m: 1_000 }, climb] }]
-  splits = run_race(legs, [team_of([200])])[0].runs[0].splits
+  splits = run_race(legs, [team_at([200])])[0].runs[0].splits
 
   // The climb is run at 4,235 mm/s.
   expect splits.map(split => split.elapsed_ms) == [200_000, 436_128]
@@ -264,25 +260,11 @@ test "the order of entry makes no difference between teams whose paces differ" {
   expect run_race(legs, teams.reversed())[2].runs.map(run => run.finish_ms) == forward.reversed()
 }
 
-// Ten kilometres that climb and descend by turns.
-fn rolling(length_m: course.StretchLength, grade: course.Grade) -> Leg {
-  Leg {
-    stretches: List.filled_by(10_000 / length_m, at => Stretch {
-      length_m,
-      grade_m_per_km: if at % 2 == 0 { grade } else { -grade },
-    }),
-  }
-}
-
-fn time_alone_ms(leg: Leg, runner: Runner) -> Int {
-  run_race([leg], [Team { lineup: [runner] }])[0].runs[0].time_ms
-}
-
 test "alone on rolling hills, a runner with a faster pace takes less time" {
   (leg, pace_ms_per_km) = each((rolling(20, 80), 172_000), (rolling(50, 50), 191_000))
   faster = Runner { pace_ms_per_km, reserve_m: 250 }
   slower = Runner { ..faster, pace_ms_per_km: pace_ms_per_km + 1_000 }
-  expect time_alone_ms(leg, faster) < time_alone_ms(leg, slower)
+  expect run_alone(leg, faster).time_ms < run_alone(leg, slower).time_ms
 }
 
 test "on rolling hills, a pack doesn't drain a careful runner, or leave them slower than alone" {
@@ -295,21 +277,18 @@ test "on rolling hills, a pack doesn't drain a careful runner, or leave them slo
   for team, run in run_race([leg], runners.map(who => Team { lineup: [who] }))[0].runs {
     // Alone, they would have about 50 m left with a kilometre to go.
     expect run.splits[8].reserve_mm > 10_000
-    expect run.time_ms <= time_alone_ms(leg, runners[team])
+    expect run.time_ms <= run_alone(leg, runners[team]).time_ms
   }
 }
 
 test "a runner who takes the sash just behind a slower one, in a headwind, doesn't lose by it" {
   (headwind_mm_per_s, slower_pace, reserve_m) =
     each((5_000, 184_000, 50), (5_000, 184_000, 0), (8_000, 185_000, 280))
-  windy = Leg { stretches: [Stretch { length_m: 20_000, headwind_mm_per_s }] }
+  windy = flat(20_000, headwind_mm_per_s)
   faster = Runner { pace_ms_per_km: 180_000, reserve_m }
   slower = Runner { pace_ms_per_km: slower_pace, reserve_m }
-  teams = [
-    Team { lineup: team_of([181]).lineup + [faster] },
-    Team { lineup: team_of([180]).lineup + [slower] },
-  ]
+  teams = [Team { lineup: [runner_at(181), faster] }, Team { lineup: [runner_at(180), slower] }]
 
-  time_ms = run_race([kilometre(), windy], teams)[1].runs[0].time_ms
-  expect time_ms * 1_000 <= time_alone_ms(windy, faster) * 1_005
+  time_ms = run_race([flat(1_000), windy], teams)[1].runs[0].time_ms
+  expect time_ms * 1_000 <= run_alone(windy, faster).time_ms * 1_005
 }

@@ -1,4 +1,6 @@
-fn small_reserve() -> Reserve { Reserve(Runner { pace_ms_per_km: 200_000, reserve_m: 1 }) }
+import ./samples { runner_at }
+
+fn small_reserve() -> Reserve { Reserve(runner_at(200, 1)) }
 
 test "a reserve pays up to its last micrometre, and no further" {
   var reserve = small_reserve()

@@ -2,12 +2,13 @@
 
 import ./course { Stretch }
 import ./runner { Temperament }
+import ./samples { other_at, runner_at }
 
 const level = Road([Stretch { length_m: 10_000 }])
 
 // Someone whose pace is 5 m/s, and whose steady effort is 5,208.
 fn at_start(temperament: Temperament, reserve_m: Int, remaining_m: Int = 10_000) -> Situation {
-  runner = Runner { pace_ms_per_km: 200_000, reserve_m, temperament }
+  runner = runner_at(200, reserve_m, temperament)
   motion = Motion { start_ms: 0, duration_ms: 1_000, from_um: 0, speed: 5_000 }
   Situation {
     runner,
@@ -24,11 +25,6 @@ fn at_start(temperament: Temperament, reserve_m: Int, remaining_m: Int = 10_000)
 // Returns the same situation, but with this move in the last stride.
 fn Situation.after(self, move: Move, target: Size? = none) -> Situation {
   Situation { ..self, last: Plan { ..@last, move, target } }
-}
-
-fn other_at(from_um: Int, speed: Speed) -> Stride {
-  motion = Motion { start_ms: 0, duration_ms: 1_000, from_um, speed }
-  Stride { team: 1, motion, move: :own_pace, sheltered_by: none, reserve_um: 0 }
 }
 
 test "the kick begins just 400 m from the line, in a pack or out of one" {

@@ -1,4 +1,5 @@
-import ./cases { runners_of, steady_trial }
+import ../race/samples { runner_at, runners_at, team_at }
+import ./cases { steady_trial }
 import ./days { replay }
 import ./trial { run_trial }
 
@@ -24,7 +25,7 @@ test "a trial that can't be run is refused, with its own reason" {
   )
   expect run_trial(Trial { ..trial, legs: [] }, [[]]) fails :bad_course(:no_legs)
 
-  rivals = trial.rivals + [Team { lineup: runners_of([200]) }]
+  rivals = trial.rivals + [team_at([200])]
   expect run_trial(Trial { ..trial, rivals }, [ac]) fails :wrong_rival_size(
     rival: 1,
     runners: 1,
@@ -35,8 +36,8 @@ test "a trial that can't be run is refused, with its own reason" {
 test "a trial's faults are found in order: days, target, rivals, wind, and then the lineups" {
   var trial = Trial {
     ..steady_trial(),
-    squad: runners_of([200, 200]),
-    rivals: [Team { lineup: runners_of([200]) }],
+    squad: runners_at([200, 200]),
+    rivals: [team_at([200])],
     days: 0,
     target_place: 0,
     wind_spread_mm_per_s: -1,
@@ -75,7 +76,7 @@ test "a replay is refused for a day that the trial doesn't have, or a bad lineup
 }
 
 test "a replay is refused for its lineup before its day" {
-  trial = Trial { ..steady_trial(), squad: runners_of([200, 200]), days: 1 }
+  trial = Trial { ..steady_trial(), squad: runners_at([200, 200]), days: 1 }
   expect replay(trial, [0, 0], 5) fails :runner_twice(lineup: 0, leg: 1, runner: 0)
   expect replay(trial, [0, 1], 5) fails :unknown_day(day: 5, days: 1)
 }
@@ -83,7 +84,7 @@ test "a replay is refused for its lineup before its day" {
 test "a form spread is refused if it's negative, or could take a pace past either end" {
   (seconds, most) = each((160, 40_000), (1_199, 1_000), (120, 0))
   spread = each(most + 1, -1, Int.max_value(), Int.min_value())
-  runner = Runner { ..runners_of([seconds])[0], form_spread_ms_per_km: most }
+  runner = Runner { ..runner_at(seconds), form_spread_ms_per_km: most }
 
   var trial = steady_trial()
   trial.squad[1] = runner

@@ -1,11 +1,14 @@
-import ./cases { flat, runners_of, steady_trial, trio, two_legs, varied_trial }
+import ../race/samples { flat, runner_at, team_at }
+import ./cases { steady_trial, trio, two_legs, varied_trial }
 
 fn paces(team: Team) -> List<Int> { team.lineup.map(runner => Int(runner.pace_ms_per_km)) }
+
+fn winds(legs: [Leg]) -> List<Int> { legs.map(leg => Int(leg.stretches[0].headwind_mm_per_s)) }
 
 test "with no spreads, a replay has the course as it was given, and the lineup entered first" {
   trial = steady_trial()
   expect replay(trial, [2, 0], 1)
-    == Race { legs: two_legs(), teams: [Team { lineup: runners_of([160, 200]) }] + trial.rivals }
+    == Race { legs: two_legs(), teams: [team_at([160, 200])] + trial.rivals }
   expect paces(replay(trial, [1, 2], 1).teams[0]) == [250_000, 160_000]
 }
 
@@ -31,14 +34,15 @@ test "more days or a longer squad leave a day as it was, and another seed doesn'
 
 // Everyone is alike, and every leg is a kilometre.
 fn even_trial(legs: Size, rivals: Size, squad: Size) -> Trial {
-  runner = Runner { pace_ms_per_km: 180_000, reserve_m: 250, form_spread_ms_per_km: 5_000 }
+  runner = Runner { ..runner_at(180, 250), form_spread_ms_per_km: 5_000 }
   Trial {
     legs: List.filled(legs, flat(1_000)),
     squad: List.filled(squad, runner),
     rivals: List.filled(rivals, Team { lineup: List.filled(legs, runner) }),
-    days: 1,
+    days: 1_000,
     seed: 7,
     target_place: 1,
+    wind_spread_mm_per_s: 5_000,
   }
 }
 
@@ -49,12 +53,14 @@ test "a third leg leaves everyone's form on the first two as it was" {
   expect three.teams.map(team => paces(team)[..2].map(pace => pace)) == two.teams.map(paces)
 }
 
-// Returns the changes to a day's winds, and then to each team's paces, all by leg.
-fn changes_on(even: Trial, day: Int) -> List<List<Int>> {
-  trial = Trial { ..even, days: 1_000, wind_spread_mm_per_s: 5_000 }
-  race = replay(trial, List<Size>.filled_by(trial.legs.size, leg => leg), day)
-  [race.legs.map(leg => Int(leg.stretches[0].headwind_mm_per_s))]
-    + race.teams.map(team => paces(team).map(pace => pace - 180_000))
+// Returns the changes to a day's winds, and then to each team's paces, all by leg. The squad run in
+// their own order.
+fn changes_on(trial: Trial, day: Int) -> List<List<Int>> {
+  legs = trial.legs.size
+  race = replay(trial, List<Size>.filled_by(legs, leg => leg), day)
+  now = [winds(race.legs)] + race.teams.map(paces)
+  usual = [winds(trial.legs), paces(Team { lineup: trial.squad })] + trial.rivals.map(paces)
+  List.filled_by(now.size, row => List.filled_by(legs, leg => now[row][leg] - usual[row][leg]))
 }
 
 type AnyLegCount = Int where 1 <= it <= 20
@@ -93,7 +99,7 @@ test "the winds and the squad's form are the ones on record" {
 }
 
 test "the rivals' form is the one on record, on the first day and the last" {
-  trial = Trial { ..even_trial(legs: 3, rivals: 2, squad: 3), days: 1_000 }
+  trial = even_trial(legs: 3, rivals: 2, squad: 3)
   expect replay(trial, [0, 1, 2], 0).teams[1..].map(paces)
     == [[175_128, 181_027, 178_473], [183_872, 178_243, 182_947]]
   expect replay(trial, [0, 1, 2], 999).teams[1..].map(paces)
@@ -112,18 +118,13 @@ test "a leg's wind changes by the same amount on all of its stretches, and nothi
   ]
 }
 
-// Returns a day's eight draws: two runners from each of three teams, and two winds.
-fn draws_on(trial: Trial, day: Int) -> List<Int> {
-  race = replay(trial, [0, 1], day)
-  race.teams.flat_map(team => paces(team).map(pace => pace - 200_000))
-    + race.legs.map(leg => Int(leg.stretches[0].headwind_mm_per_s))
-}
-
 test "draws are even, and independent of one another and of the day before" {
-  pair = List.filled(2, Runner { pace_ms_per_km: 200_000, reserve_m: 0, form_spread_ms_per_km: 1 })
+  pair = List.filled(2, Runner { ..runner_at(200), form_spread_ms_per_km: 1 })
   rivals = List.filled(2, Team { lineup: pair })
   trial = Trial { ..steady_trial(), squad: pair, rivals, days: 1_000, wind_spread_mm_per_s: 1 }
-  days = List.filled_by(1_000, day => draws_on(trial, day))
+
+  // A day has eight draws: two winds, and two runners from each of three teams.
+  days = List.filled_by(1_000, day => changes_on(trial, day).flat_map(changes => changes))
   expect days.all(draws => draws.all(change => -1 <= change <= 1))
 
   // The limits are four standard deviations either way.

@@ -2,9 +2,10 @@ import ../race/course { Stretch }
 import ../race/entries { Team }
 import ../race/fields { AnyRoad, AnyRunner }
 import ../race/relay { run_race }
-import ./cases { flat, runners_of, spell, trio, two_legs }
+import ../race/samples { flat, runner_at, runners_at }
+import ./cases { initials, trio, two_legs }
 
-fn names(picks: [Pick]) -> List<Text> { picks.map(pick => spell(pick.lineup)) }
+fn names(picks: [Pick]) -> List<Text> { picks.map(pick => initials(pick.lineup)) }
 
 test "a shortlist has every lineup if there are fewer than were asked for, with the best first" {
   picks = shortlist(two_legs(), trio(), 10, [])
@@ -23,9 +24,9 @@ test "a runner can be fixed to a leg, or barred from one" {
 test "the fastest runner on the first leg needn't be picked for it" {
   legs = [flat(5_000), Leg { stretches: [Stretch { length_m: 5_000, grade_m_per_km: 60 }] }]
   squad = [
-    Runner { pace_ms_per_km: 180_000, reserve_m: 250, climbing: 140 },
-    Runner { pace_ms_per_km: 182_000, reserve_m: 250, climbing: 90 },
-    Runner { pace_ms_per_km: 190_000, reserve_m: 250 },
+    Runner { ..runner_at(180, 250), climbing: 140 },
+    Runner { ..runner_at(182, 250), climbing: 90 },
+    runner_at(190, 250),
   ]
 
   expect shortlist(legs, squad, 3, []) == [
@@ -36,16 +37,13 @@ test "the fastest runner on the first leg needn't be picked for it" {
 }
 
 test "on a short leg, a large reserve beats a faster pace" {
-  squad = [
-    Runner { pace_ms_per_km: 172_000, reserve_m: 200 },
-    Runner { pace_ms_per_km: 180_000, reserve_m: 400 },
-  ]
+  squad = [runner_at(172, 200), runner_at(180, 400)]
 
   expect names(shortlist([flat(3_000)], squad, 2, [])) == ["B", "A"]
 }
 
 test "ties go by squad position on the first leg, and then on the second" {
-  picks = shortlist([flat(1_000), flat(1_000)], runners_of([200, 200, 200]), 4, [])
+  picks = shortlist([flat(1_000), flat(1_000)], runners_at([200, 200, 200]), 4, [])
   expect names(picks) == ["AB", "AC", "BA", "BC"]
   expect picks.all(pick => pick.paper_time_ms == 400_000)
 }
@@ -71,7 +69,7 @@ test "a condition on a runner or a leg that doesn't exist is refused" {
 }
 
 test "a shortlist is of 1 to 100 lineups, from a squad that can fill the course, of up to 20" {
-  squad = runners_of(List.filled(21, 200))
+  squad = runners_at(List.filled(21, 200))
   legs = [flat(10), flat(10)]
   expect shortlist(legs, squad[..20], 100, []).size == 100
   expect shortlist(legs, squad[..2], 1, []).size == 1
@@ -84,7 +82,7 @@ test "a shortlist is of 1 to 100 lineups, from a squad that can fill the course,
 }
 
 test "a shortlist is refused for its count before its conditions, and for a runner before a leg" {
-  (squad, fixed) = (runners_of([200, 200]), Condition.fixed(runner: 9, leg: 9))
+  (squad, fixed) = (runners_at([200, 200]), Condition.fixed(runner: 9, leg: 9))
   expect shortlist(two_legs(), squad, 0, [fixed]) fails :wrong_lineup_count(count: 0)
   expect shortlist(two_legs(), squad, 1, [fixed]) fails :unknown_runner_in_condition(
     condition: 0,

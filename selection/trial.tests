@@ -1,6 +1,7 @@
 import ../race/entries { Leg, Team }
 import ../race/runner { Runner }
-import ./cases { flat, runners_of, spell, steady_trial, varied_trial }
+import ../race/samples { flat, runners_at, team_at }
+import ./cases { initials, steady_trial, varied_trial }
 import ./days { replay }
 
 const ac: List<Size> = [0, 2]
@@ -9,7 +10,7 @@ const ca: List<Size> = [2, 0]
 
 test "lineups are ranked, and their days counted, by the true standings" {
   reports = run_trial(steady_trial(), [bc, ca, ac])
-  expect reports.map(report => spell(report.lineup)) == ["AC", "CA", "BC"]
+  expect reports.map(report => initials(report.lineup)) == ["AC", "CA", "BC"]
 
   winning = Day { time_ms: 520_000, place: 1, was_sent_off: [false, false], has_own_sash: true }
   expect reports[0] == Report {
@@ -129,7 +130,7 @@ test "the same holds in any close race, with packs and cutoffs" (
     Runner { pace_ms_per_km: 180_000 + handicap, reserve_m: 5, form_spread_ms_per_km: 3_000 }
   })
 
-  later = Leg { ..flat(500), cutoff: :behind_leader_ms(gap_ms) }
+  later = flat(500, cutoff: :behind_leader_ms(gap_ms))
   trial = Trial {
     legs: [flat(600), later, later],
     squad: runners[9..],
@@ -145,9 +146,9 @@ test "the same holds in any close race, with packs and cutoffs" (
 
 test "days on target count for more than a better mean time" {
   // B is a little slower on the whole, but only B has days good enough to beat the rival.
-  var squad = runners_of([200, 204])
+  var squad = runners_at([200, 204])
   squad[1].form_spread_ms_per_km = 15_000
-  rivals: List<Team> = [Team { lineup: runners_of([195]) }]
+  rivals: List<Team> = [team_at([195])]
   trial = Trial { legs: [flat(100)], squad, rivals, days: 100, seed: 1, target_place: 1 }
   [top, other] = run_trial(trial, [[0], [1]]) else panic("two were tried")
   expect top.index == 1 and top.mean_time_ms > other.mean_time_ms
@@ -167,7 +168,7 @@ test "a mean's half rounds up, and the ranking goes by the total and not by the 
   expect record.report(trial, record).mean_time_ms == 11
 
   // Over a metre, B always takes 200 ms, and A now and then takes one more.
-  var squad = runners_of([200, 200])
+  var squad = runners_at([200, 200])
   squad[0].pace_ms_per_km = 199_700
   squad[0].form_spread_ms_per_km = 500
   [top, other] = run_trial(Trial { ..trial, legs: [flat(1)], squad, rivals: [], days: 100 }, [
