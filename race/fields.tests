@@ -45,3 +45,12 @@ pub fn AnyRunner.runner(self) -> Runner {
     :outsider(who) => who
   }
 }
+
+// How late a runner starts a leg, in milliseconds.
+pub type Delay = Int where 0 <= it <= 5_000
+
+// README.md gives its tested bounds for these ranges.
+pub type UsualPace = Int where 160_000 <= it <= 260_000
+pub type UsualReserve = Int where 0 <= it <= 400
+pub type UsualWind = Int where -8_000 <= it <= 8_000
+pub type UsualGrade = Int where -65 <= it <= 65

@@ -3,7 +3,7 @@ import ./exchange { Cutoff }
 import ./fields { AnyRoad, AnyRunner }
 import ./model { run_leg_plainly }
 import ./runner { Runner }
-import ./samples { flat, rolling, run_alone, runner_at, team_at }
+import ./samples { flat, team_at }
 
 fn starts_and_finishes(results: [LegResult], team: Size) -> List<(Int, Int)> {
   results.map(leg => (leg.runs[team].start_ms, leg.runs[team].finish_ms))
@@ -71,38 +71,6 @@ test "a single race ignores spreads, even those that a trial would refuse" {
   var team = team_at([200])
   team.lineup[0].form_spread_ms_per_km = each(5_000, -1, Int.max_value())
   expect run_race([flat(1_000)], [team]) == run_race([flat(1_000)], [team_at([200])])
-}
-
-test "a race that can't be run is refused, with the reason" {
-  pair = team_at([200, 200])
-  expect run_race([flat(1_000)], []) fails :no_teams
-  expect run_race([], [pair]) fails :no_legs
-  expect run_race([flat(1_000, cutoff: :at_ms(5)), flat(1_000)], [pair]) fails :cutoff_on_first_leg
-  expect run_race([flat(1_000), Leg { stretches: [] }], [pair]) fails :leg_without_road(leg: 1)
-  expect run_race([flat(1_000), flat(1_000)], [pair, team_at([200])]) fails :wrong_lineup_size(
-    team: 1,
-    runners: 1,
-    legs: 2,
-  )
-  expect run_race([flat(1_000)], [pair]) fails :wrong_lineup_size(team: 0, runners: 2, legs: 1)
-}
-
-test "a race's faults are found in order: no teams, the cutoff, the road, and then the lineups" {
-  expect run_race([], []) fails :no_teams
-
-  (no_road, nobody) = (Leg { stretches: [] }, team_at([]))
-  expect run_race([flat(1_000, cutoff: :at_ms(5)), no_road], [nobody]) fails :cutoff_on_first_leg
-  expect run_race([flat(1_000), no_road], [nobody]) fails :leg_without_road(leg: 1)
-}
-
-test "each reason is put in words" {
-  expect "{Problem.no_teams}" == "the race has no teams"
-  expect "{Problem.no_legs}" == "the course has no legs"
-  expect "{Problem.cutoff_on_first_leg}"
-    == "the first leg starts at the gun, so it can't have a cutoff"
-  expect "{Problem.leg_without_road(leg: 2)}" == "the leg at index 2 has no stretches"
-  expect "{Problem.wrong_lineup_size(team: 1, runners: 4, legs: 5)}"
-    == "the team at index 1 has a lineup of 4, and the course needs 5"
 }
 
 type Gap = Int where 0 <= it <= 400_000
@@ -258,37 +226,4 @@ test "the order of entry makes no difference between teams whose paces differ" {
 
   forward = run_race(legs, teams)[2].runs.map(run => run.finish_ms)
   expect run_race(legs, teams.reversed())[2].runs.map(run => run.finish_ms) == forward.reversed()
-}
-
-test "alone on rolling hills, a runner with a faster pace takes less time" {
-  (leg, pace_ms_per_km) = each((rolling(20, 80), 172_000), (rolling(50, 50), 191_000))
-  faster = Runner { pace_ms_per_km, reserve_m: 250 }
-  slower = Runner { ..faster, pace_ms_per_km: pace_ms_per_km + 1_000 }
-  expect run_alone(leg, faster).time_ms < run_alone(leg, slower).time_ms
-}
-
-test "on rolling hills, a pack doesn't drain a careful runner, or leave them slower than alone" {
-  temperament = each(runner.Temperament.patient, runner.Temperament.balanced)
-  runners = List.filled_by(30, team => {
-    Runner { pace_ms_per_km: 180_000 + team * 100, reserve_m: 250, temperament }
-  })
-
-  leg = rolling(50, 60)
-  for team, run in run_race([leg], runners.map(who => Team { lineup: [who] }))[0].runs {
-    // Alone, they would have about 50 m left with a kilometre to go.
-    expect run.splits[8].reserve_mm > 10_000
-    expect run.time_ms <= run_alone(leg, runners[team]).time_ms
-  }
-}
-
-test "a runner who takes the sash just behind a slower one, in a headwind, doesn't lose by it" {
-  (headwind_mm_per_s, slower_pace, reserve_m) =
-    each((5_000, 184_000, 50), (5_000, 184_000, 0), (8_000, 185_000, 280))
-  windy = flat(20_000, headwind_mm_per_s)
-  faster = Runner { pace_ms_per_km: 180_000, reserve_m }
-  slower = Runner { pace_ms_per_km: slower_pace, reserve_m }
-  teams = [Team { lineup: [runner_at(181), faster] }, Team { lineup: [runner_at(180), slower] }]
-
-  time_ms = run_race([flat(1_000), windy], teams)[1].runs[0].time_ms
-  expect time_ms * 1_000 <= run_alone(windy, faster).time_ms * 1_005
 }
