@@ -129,7 +129,7 @@ test "in any leg, shelter and reserve are accounted for in every second" (
   _ = audit(Road(stretches.map(drawn => drawn.stretch())), entrants)
 }
 
-test "the same holds for a full field on a long leg, in which every move is made" {
+test "shelter and reserve are accounted for in a full field on a long leg, with every move made" {
   road = Road([0, 20, -20, 5].map(grade_m_per_km => {
     Stretch { length_m: 3_000, grade_m_per_km, headwind_mm_per_s: 1_000 }
   }))

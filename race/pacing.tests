@@ -118,7 +118,7 @@ test "on any even road, a lone runner has under 10 m left, or is within 0.5 s of
   expect_nothing_wasted(stretch, Runner { ..drawn, pace_ms_per_km, reserve_m })
 }
 
-test "the same holds on the easiest and the hardest of those roads, when the leg is short" {
+test "a lone runner wastes no reserve on a short leg, on the easiest road or the hardest" {
   (grade_m_per_km, headwind_mm_per_s) = each((-65, -8_000), (65, 8_000))
   stretch = Stretch { length_m: each(1_000, 2_000, 4_000), grade_m_per_km, headwind_mm_per_s }
   expect_nothing_wasted(stretch, runner_at(each(160, 260), each(100, 200, 300, 400)))

@@ -134,7 +134,7 @@ test "of any two on a flat leg, the one who's faster alone loses at most 0.5%, u
   expect runs[0].time_ms * 1_000 <= alone_ms[faster] * 1_005
 }
 
-test "the same holds just behind anyone a little slower, whether the reserve is none or too much" {
+test "a runner just behind a slightly slower one loses at most 0.5%, with no reserve or too much" {
   (length_m, headwind_mm_per_s) = each((3_000, 0), (3_000, 8_000), (12_000, 4_000))
   leg = flat(length_m, headwind_mm_per_s)
   who = runner_at(180, each(0, 50, 280, 400))

@@ -173,7 +173,7 @@ test "in any race, the splits and spells are those of a plain model" (
   check_against_model(legs, teams, run_race(legs, teams))
 }
 
-test "the same holds for a full field on long legs, whose splits show every kind of shelter" {
+test "a full field on long legs agrees with the plain model, and shows every kind of shelter" {
   legs = List.filled_by(2, index => Leg {
     stretches: [0, 30, -20, 5].map(grade_m_per_km => {
       Stretch { length_m: 2_101 + index * 400, grade_m_per_km, headwind_mm_per_s: 1_000 }

@@ -119,7 +119,7 @@ type Few = Int where 1 <= it <= 6
 type Handicap = Int where 0 <= it <= 6_000
 type Gap = Int where 0 <= it <= 3_000
 
-test "the same holds in any close race, with packs and cutoffs" (
+test "in any close race, with packs and cutoffs, the replays give what the trial reported" (
   seed: u64,
   day_count: Few,
   target_place: Few,
