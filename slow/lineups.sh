@@ -4,4 +4,4 @@
 set -eu
 
 stet build --lib rust sash.stet -o dist/rust
-cargo test --offline --quiet --manifest-path hosts/rust/Cargo.toml --test coach -- --ignored
+cargo test --offline --quiet --manifest-path hosts/rust/Cargo.toml --test spells -- --ignored

@@ -106,49 +106,6 @@ fn shiokaze_is_sent_off_twice_and_crosses_the_line_fifth_but_places_sixth() {
     assert_eq!(words[..3], ["6", "5", "Shiokaze"]);
 }
 
-/// Expects no team's run to have over 30 spells, when the coach races these roster positions.
-fn expect_few_spells(positions: &[usize]) {
-    let roster = meet::roster();
-    let lineup: Vec<_> = positions.iter().map(|&at| roster[at]).collect();
-    let results = stet_sash::run_race(&meet::course(), &meet::field(&lineup)).unwrap();
-    let most = results.iter().flat_map(|leg| &leg.runs).map(|run| run.spells.len()).max().unwrap();
-    assert!(most <= 30, "{positions:?} has a run of {most} spells");
-}
-
-#[test]
-fn no_run_has_over_thirty_spells() {
-    expect_few_spells(&[3, 6, 2, 1, 0]); // Hara Mori Fujita Endo Aoki
-    expect_few_spells(&[3, 6, 2, 1, 5]); // Hara Mori Fujita Endo Kato
-    expect_few_spells(&[2, 3, 7, 0, 4]); // Fujita Hara Noda Aoki Ito
-    expect_few_spells(&[1, 2, 0, 4, 6]); // Endo Fujita Aoki Ito Mori
-}
-
-/// Tries every `step`th of the 6,720 lineups.
-fn expect_few_spells_in_lineups(step: usize) {
-    let size = meet::roster().len();
-    let mut lineups = vec![vec![]];
-    for _ in meet::LEG_NAMES {
-        let longer = |lineup: Vec<usize>| -> Vec<_> {
-            let free = (0..size).filter(|at| !lineup.contains(at));
-            free.map(|at| [&lineup[..], &[at]].concat()).collect()
-        };
-        lineups = lineups.into_iter().flat_map(longer).collect();
-    }
-    assert_eq!(lineups.len(), 6720);
-    lineups.iter().step_by(step).for_each(|lineup| expect_few_spells(lineup));
-}
-
-#[test]
-fn no_run_has_over_thirty_spells_in_a_sample_of_lineups() {
-    expect_few_spells_in_lineups(19);
-}
-
-#[test]
-#[ignore = "it takes minutes, so slow/lineups.sh runs it"]
-fn no_run_has_over_thirty_spells_in_any_lineup() {
-    expect_few_spells_in_lineups(1);
-}
-
 /// This is a record of what the library does, and not of what's right. It notices a change to the
 /// tactics that breaks no rule. If that's meant, save the new output of `cargo run` over it.
 #[test]
