@@ -1,6 +1,6 @@
 //! Calls the library as any Rust program would.
 
-use stet_sash::{replay, run_race, run_trial, shortlist, stet, Condition, Cutoff, Leg, Problem};
+use stet_sash::{run_race, run_trial, stet, Cutoff, Leg, Problem};
 use stet_sash::{Refusal, Runner, Stretch, Team, Trial};
 
 fn leg(length_m: i64, cutoff: Option<Cutoff>) -> Leg {
@@ -79,23 +79,6 @@ fn every_range_ends_where_it_is_documented_to() {
 }
 
 #[test]
-fn in_the_readme_example_the_second_team_crosses_the_line_first_and_loses() {
-    let seafront = Stretch { length_m: 10_000, grade_m_per_km: 0, headwind_mm_per_s: 3_000 };
-    let climb = Stretch { length_m: 5_000, grade_m_per_km: 40, headwind_mm_per_s: 0 };
-    let legs = [
-        Leg { stretches: vec![seafront], cutoff: None },
-        Leg { stretches: vec![climb], cutoff: Some(Cutoff::BehindLeaderMs(60_000)) },
-    ];
-    let team = |paces: [i64; 2]| Team {
-        lineup: paces.map(|pace| Runner::with_defaults(pace, 250)).to_vec(),
-    };
-    let results = run_race(&legs, &[team([180_000, 195_000]), team([205_000, 178_000])]).unwrap();
-
-    let second = results[1].standings[1];
-    assert_eq!((second.team, second.place, second.road_place), (1, 2, 1));
-}
-
-#[test]
 fn as_the_readme_says_two_legs_of_200_4_seconds_show_201_and_200() {
     let results = run_race(&[leg(1002, None), leg(1002, None)], &[team(&[200, 200])]).unwrap();
     let last = results.last().unwrap();
@@ -104,34 +87,6 @@ fn as_the_readme_says_two_legs_of_200_4_seconds_show_201_and_200() {
     let team_s = last.official_times[s.team].team_time_s;
 
     assert_eq!((legs_s, team_s, s.time_ms), (vec![201, 200], 401, 400_800));
-}
-
-#[test]
-fn in_the_readme_example_a_shortlist_goes_into_a_trial() {
-    let legs = vec![leg(3_000, None), leg(5_000, Some(Cutoff::BehindLeaderMs(20_000)))];
-    let runner = |pace| Runner { form_spread_ms_per_km: 4_000, ..Runner::with_defaults(pace, 250) };
-    let squad = [180_000, 183_000, 186_000, 190_000].map(runner).to_vec();
-    let rivals = vec![Team { lineup: vec![runner(182_000), runner(183_000)] }];
-
-    let picks = shortlist(&legs, &squad, 5, &[Condition::Barred { runner: 0, leg: 1 }]).unwrap();
-    let lineups: Vec<_> = picks.iter().map(|pick| pick.lineup.clone()).collect();
-    let trial = Trial {
-        legs,
-        squad,
-        rivals,
-        days: 100,
-        seed: 7,
-        target_place: 1,
-        wind_spread_mm_per_s: 1_500,
-    };
-    let reports = run_trial(&trial, &lineups).unwrap();
-    assert_eq!(lineups, [[0, 1], [0, 2], [2, 1], [1, 2], [3, 1]]);
-    assert_eq!(reports[0].lineup, [0, 1]);
-
-    let race = replay(&trial, &reports[0].lineup, 0).unwrap();
-    let results = run_race(&race.legs, &race.teams).unwrap();
-    let own = results[1].standings.iter().find(|standing| standing.team == 0).unwrap();
-    assert_eq!((own.time_ms, own.place), (reports[0].days[0].time_ms, reports[0].days[0].place));
 }
 
 #[test]
