@@ -193,3 +193,4 @@ The proofs say nothing about a call that panics. Every call checks for overflow 
 | selection/ | The shortlist (shortlist, search), the trial (trial, days, draws), and what both refuse (limits, checks, refusal) |
 | hosts/rust/ | The coach's program, the two examples above, and the tests in Rust |
 | NOTES.md | The rules that must always hold, and the finer ones that this page leaves out |
+| AGENTS.md | How to change and check the library, and where its claims and tests are |
