@@ -188,8 +188,8 @@ The proofs say nothing about a call that panics. Every call checks for overflow 
 ## Where things are
 | Path | What it has |
 |-|-|
-| sash.stet | The file that the crate is built from, which says where each call is |
-| race/ | The inputs (entries, course, runner), the physics (effort, path, shelter, reserve), the decisions (pacing, tactics), a leg (stride, racer, leg, timing) and the whole race (relay, exchange, standings, official) |
+| sash.stet | `run_race` and its claims. The crate is built from this file |
+| race/ | The inputs (entries, course, runner), the physics (effort, path, shelter, reserve), the decisions (pacing, tactics), a leg (stride, racer, leg, timing) and the relay (exchange, standings, official, results) |
 | selection/ | The shortlist (shortlist, search), the trial (trial, days, draws), and what both refuse (limits, checks, refusal) |
 | hosts/rust/ | The coach's program, the two examples above, and the tests in Rust |
 | NOTES.md | The rules that must always hold, and the finer ones that this page leaves out |

@@ -1,4 +1,4 @@
-import ./relay { run_race }
+import ../sash { run_race }
 import ./samples { flat, team_at }
 
 test "a race that can't be run is refused, with the reason" {

@@ -1,5 +1,6 @@
+import ../sash { run_race }
 import ./entries { Leg }
-import ./relay { LegResult, run_race }
+import ./results { LegResult }
 import ./samples { flat, team_at }
 
 fn race(legs: [Leg], paces_s: [List<Int>]) -> List<LegResult> {

@@ -1,9 +1,9 @@
 // How packs form, hold together and split, over a whole leg.
 
+import ../sash { run_race }
 import ./course { Stretch }
 import ./entries { Leg, Team }
 import ./fields { UsualPace, UsualReserve, UsualWind }
-import ./relay { run_race }
 import ./runner { Runner, Temperament }
 import ./samples { flat, moves, rolling, run_alone, run_together, runner_at }
 

@@ -3,7 +3,7 @@
 
 import ./entries { Leg, Problem, Team }
 import ./exchange { Cutoff }
-import ./relay { LegResult }
+import ./results { LegResult }
 
 pub spec fn is_true_of(problem: Problem, legs: [Leg], teams: [Team]) -> Bool {
   match problem {

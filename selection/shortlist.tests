@@ -1,8 +1,8 @@
 import ../race/course { Stretch }
 import ../race/entries { Team }
 import ../race/fields { AnyRoad, AnyRunner }
-import ../race/relay { run_race }
 import ../race/samples { flat, runner_at, runners_at }
+import ../sash { run_race }
 import ./cases { initials, trio, two_legs }
 
 fn names(picks: [Pick]) -> List<Text> { picks.map(pick => initials(pick.lineup)) }

@@ -1,6 +1,7 @@
 // Races lineups over a trial's days, and compares them.
 
-import ../race/relay { LegResult, run_race }
+import ../race/results { LegResult }
+import ../sash { run_race }
 import ./checks { check_lineup, check_lineup_count, check_trial }
 import ./days { Trial, replay }
 import ./refusal { Refusal }

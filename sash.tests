@@ -1,9 +1,11 @@
-import ./course { Stretch }
-import ./exchange { Cutoff }
-import ./fields { AnyRoad, AnyRunner }
-import ./model { run_leg_plainly }
-import ./runner { Runner }
-import ./samples { flat, team_at }
+import ./race/course { Stretch }
+import ./race/exchange { Cutoff }
+import ./race/fields { AnyRoad, AnyRunner }
+import ./race/model { run_leg_plainly }
+import ./race/runner { Runner }
+import ./race/samples { flat, team_at }
+import ./race/standings { Standing }
+import ./race/timing { Run }
 
 fn starts_and_finishes(results: [LegResult], team: Size) -> List<(Int, Int)> {
   results.map(leg => (leg.runs[team].start_ms, leg.runs[team].finish_ms))
